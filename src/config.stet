@@ -1,0 +1,177 @@
+// A configuration: the grid's size, its ports, and the words of its cells. README.md has the
+// syntax.
+
+import system
+import ./value { Value }
+import ./word { Word }
+
+const max_period = 16
+
+// How many cycles a rotation takes. A cycle's position in its rotation is its phase.
+pub type Period = Int where 1 <= it <= max_period
+
+// Row 0 is on the north edge, and column 0 on the west edge.
+pub data Position { row: Int, column: Int }
+
+pub type Side = north | east | south | west
+pub data Cell { start: Value, words: List<Word> }
+
+// A port acts once in each rotation. It stands just outside the grid, as an edge cell's neighbor.
+pub data Port { name: Text, side: Side, index: Size, phase: Size }
+
+pub type Config {
+  pub readonly rows: Size,
+  pub readonly columns: Size,
+  pub readonly period: Period,
+  pub readonly inputs: List<Port> = [],
+  pub readonly outputs: List<Port> = [],
+  pub readonly cells: Map<Position, Cell> = Map(),  // The other cells are always invalid.
+}
+
+pub data ConfigError { line_number: Int?, message: Text }
+
+ConfigError is Shown {
+  fn text(self) -> LogLine {
+    message = system.unquoted_line(@message)
+    if @line_number is some(number) { "line {number}: {message}" } else { message }
+  }
+}
+
+// What's wrong with the line that's being read.
+type Mistake { message: Text }
+
+pub fn Position.neighbor(self, side: Side) -> Position {
+  claim (result.row - @row).abs() + (result.column - @column).abs() == 1
+
+  match side {
+    :north => Position { ..self, row: @row - 1 }
+    :east => Position { ..self, column: @column + 1 }
+    :south => Position { ..self, row: @row + 1 }
+    :west => Position { ..self, column: @column - 1 }
+  }
+}
+
+pub fn Cell.word_at(self, phase: Size) -> Word { @words[phase % @words.size] }
+
+// The cell that a port feeds or reads.
+pub fn Config.edge_cell(self, port: Port) -> Position {
+  match port.side {
+    :north => Position { row: 0, column: port.index }
+    :east => Position { row: port.index, column: @columns - 1 }
+    :south => Position { row: @rows - 1, column: port.index }
+    :west => Position { row: port.index, column: 0 }
+  }
+}
+
+pub fn parse(text: Str) -> Config {
+  var parsed: Config? = none
+  for index, line in text.lines() {
+    statement = line.cut('#').0
+    if statement.is_blank() { continue }
+    {
+      if edit parsed is some(config) {
+        config.add(statement)
+      } else {
+        parsed = parse_grid(statement)
+      }
+    } catch mistake {
+      fail ConfigError { line_number: index + 1, message: mistake.message }
+    }
+  }
+
+  if parsed is some(config) and config.inputs.size > 0 and config.outputs.size > 0 { return config }
+  fail ConfigError { line_number: none, message: "a grid with an input and an output is needed" }
+}
+
+fn parse_grid(statement: Str) -> Config {
+  (fields, period) = split_option(statement, "period")
+  ["grid", rows, columns] = fields else fail expected("grid ROWS COLUMNS [period CYCLES]")
+  Config {
+    rows: parse_number("the number of rows", rows, 1, value.max_magnitude),
+    columns: parse_number("the number of columns", columns, 1, value.max_magnitude),
+    period: parse_number("the period", period else "1", 1, max_period),
+  }
+}
+
+fn Config.add(edit self, statement: Str) {
+  match statement.words().list() {
+    ["cell", ..] => @add_cell(statement)
+    ["input", ..] => {
+      port = @parse_port(statement)
+      if @inputs.first_where(
+        other => (other.side, other.index, other.phase) == (port.side, port.index, port.phase)
+      ) is some(other) {
+        fail Mistake { message: "input {other.name} already enters there in that phase" }
+      }
+
+      @inputs.push(port)
+    }
+    ["output", ..] => @outputs.push(@parse_port(statement))
+    else => fail expected("input, output or cell")
+  }
+}
+
+fn Config.parse_port(self, statement: Str) -> Port {
+  (fields, phase) = split_option(statement, "phase")
+  [_, name, side_name, index] =
+    fields else fail expected("{fields[0]} NAME SIDE INDEX [phase PHASE]")
+  if @inputs.any(port => port.name == name) or @outputs.any(port => port.name == name) {
+    fail Mistake { message: "there's already a port named {name}" }
+  }
+
+  side = Side.from_name(side_name) else fail expected("north, east, south or west")
+  length = if side is :north | :south { @columns } else { @rows }
+  Port {
+    name,
+    side,
+    index: parse_number("the index", index, 0, length - 1),
+    phase: parse_number("the phase", phase else "0", 0, @period - 1),
+  }
+}
+
+fn Config.add_cell(edit self, statement: Str) {
+  usage = "cell ROW COLUMN [start NUMBER]: WORD; WORD..."
+  (head, some(body)) = statement.cut(':') else fail expected(usage)
+  (fields, start) = split_option(head, "start")
+  [_, row, column] = fields else fail expected(usage)
+  position = Position {
+    row: parse_number("the row", row, 0, @rows - 1),
+    column: parse_number("the column", column, 0, @columns - 1),
+  }
+
+  if @cells.has(position) { fail Mistake { message: "that cell is already configured" } }
+
+  words = body.split(';').map(text => parse_word(text))
+
+  // Otherwise rows would meet different words, and the delay wouldn't be fixed.
+  if @period % words.size != 0 {
+    fail Mistake { message: "{words.size} words don't divide the period of {@period}" }
+  }
+
+  @cells[position] = Cell { start: parse_start(start), words }
+}
+
+fn parse_word(text: Str) -> Word {
+  word.parse(text) catch e { fail Mistake { message: "\"{text.trim()}\": {e.message}" } }
+}
+
+fn parse_start(text: Str?) -> Value {
+  digits = text else return value.invalid
+  Value(parse_number("the start", digits, -value.max_magnitude, value.max_magnitude))
+}
+
+// Splits a statement into fields, and takes `KEYWORD VALUE` off the end if it's there.
+fn split_option(statement: Str, keyword: Str) -> (List<Str>, Str?) {
+  fields = statement.words().list()
+  match fields {
+    [_, .., name, last] if name == keyword => (copy fields[..fields.size - 2], last)
+    else => (fields, none)
+  }
+}
+
+fn parse_number(what: Str, text: Str, low: Int, high: Int) -> Int {
+  if text.to_int() is some(number) and low <= number <= high { return number }
+  fail Mistake { message: "{what} has to be from {low} to {high}" }
+}
+
+fn expected(what: Str) -> Mistake { Mistake { message: "expected {what}" } }
