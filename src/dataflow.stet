@@ -1,0 +1,148 @@
+// Unrolls a configuration's rotation into a graph, with a node for each cell in each phase.
+//
+// Every rotation is wired alike, and a pause stops all cells together. So the graph says all that
+// there is to know about which values meet, and how long they take to cross the grid.
+
+import arrays
+import graph
+import ./alu { Operation }
+import ./config { Config, ConfigError, Port, Position, Side }
+import ./value { Value }
+import ./word { Source, Word }
+
+// One cell in one phase.
+pub data Slot { cell: Position, phase: Size }
+
+pub type Operand =
+  | fixed(Value)
+  | input(Size)
+  | computed(Slot)  // What that slot computed in the cycle before.
+
+pub data Node { slot: Slot, operation: Operation, operands: [Operand; 3] }
+
+// Where an output gets its values. The result for a row leaves `delay` cycles after the row's
+// rotation begins.
+pub data Tap { source: Slot, delay: Size }
+
+// One node, or all the nodes of a feedback loop, in the order of their phases.
+pub data Group { nodes: List<Node>, has_feedback: Bool }
+
+pub type Dataflow {
+  pub readonly config: Config,
+  pub readonly groups: List<Group>,  // A group reads only itself and the ones before it.
+  pub readonly taps: List<Tap>,      // There's one for each output.
+}
+
+pub fn Dataflow.new(take config: Config) -> Dataflow {
+  var nodes = List<Node>(), indexes = Map<Slot, Size>()
+  for position, cell in config.cells {
+    for phase in 0..config.period {
+      slot = Slot { cell: position, phase }
+      indexes[slot] = nodes.size
+      nodes.push(wire(config, slot, cell.word_at(phase)))
+    }
+  }
+
+  groups = group(nodes, indexes)
+  taps = find_taps(config, nodes, indexes)
+  Dataflow { config, groups, taps }
+}
+
+fn wire(config: Config, slot: Slot, word: Word) -> Node {
+  sources: [Source; 3] = if word.operation == :hold {
+    [:own, :unused, :unused]
+  } else {
+    word.sources
+  }
+
+  operands = arrays.map(sources, source => find_operand(config, slot, source, word.constant))
+  Node { slot, operation: word.operation, operands }
+}
+
+fn find_operand(config: Config, slot: Slot, source: Source, constant: i16) -> Operand {
+  require slot.phase < config.period
+
+  // A value comes from no further than the next cell, and takes a cycle to do so.
+  claim if result is :computed(from) {
+    (from.cell.row - slot.cell.row).abs() + (from.cell.column - slot.cell.column).abs() <= 1
+      and (from.phase + 1) % config.period == slot.phase
+  }
+
+  // A sample is seen only by the cell at its port, and only in its phase.
+  claim if result is :input(i) {
+    config.edge_cell(config.inputs[i]) == slot.cell and config.inputs[i].phase == slot.phase
+  }
+
+  side: Side = match source {
+    :unused => return :fixed(value.invalid)
+    :constant => return :fixed(Value(constant))
+    :own => return :computed(slot_before(config, slot.cell, slot.phase))
+    :north => :north
+    :east => :east
+    :south => :south
+    :west => :west
+  }
+
+  neighbor = slot.cell.neighbor(side)
+  if config.cells.has(neighbor) { return :computed(slot_before(config, neighbor, slot.phase)) }
+  input = config.inputs.find_where(port => {
+    port.side == side and port.phase == slot.phase and config.edge_cell(port) == slot.cell
+  })
+
+  if input is some(index) { :input(index) } else { :fixed(value.invalid) }
+}
+
+// The slot whose result a cell shows during `phase`.
+fn slot_before(config: Config, cell: Position, phase: Size) -> Slot {
+  Slot { cell, phase: if phase == 0 { config.period - 1 } else { phase - 1 } }
+}
+
+fn group(nodes: [Node], indexes: Map<Slot, Size>) -> List<Group> {
+  reads = graph.Graph.of(nodes, (edit edges, node) => {
+    for operand in node.operands {
+      if operand is :computed(slot) { edges.add(indexes[slot]) }
+    }
+  })
+
+  components = reads.strongly_connected_components()
+  components.to_lists().map(members => Group {
+    nodes: members.map(index => nodes[index]).sorted_by(node => node.slot.phase),
+    has_feedback: reads.is_on_cycle(components, members[0]),
+  })
+}
+
+// An output's delay is the length of the shortest route to it from any input. So its result for a
+// row is the first that the row can affect, and no later row has a part in it.
+fn find_taps(config: Config, nodes: [Node], indexes: Map<Slot, Size>) -> List<Tap> {
+  // One more node stands for the start of a rotation.
+  start = nodes.size
+  var routes = List<(Int, Int)>(), cycles = List<u32>()
+  for index, node in nodes {
+    for operand in node.operands {
+      (from, length) = match operand {
+        :fixed(_) => continue
+        :input(_) => (start, node.slot.phase)
+        :computed(slot) => (indexes[slot], 1)
+      }
+
+      routes.push((from, index))
+      cycles.push(u32(length))
+    }
+  }
+
+  network = graph.Network.from_edges(start + 1, routes) else panic("every route joins two nodes")
+  earliest = network.shortest_paths([start], cycles)
+  config.outputs.map(port => {
+    source = slot_before(config, config.edge_cell(port), port.phase)
+    index = indexes.get(source) else fail unreached(port)
+    computed_at = earliest.cost(index) else fail unreached(port)
+    Tap { source, delay: computed_at + 1 }
+  })
+}
+
+fn unreached(output: Port) -> ConfigError {
+  ConfigError {
+    line_number: none,
+    message: "no input reaches output {output.name} in phase {output.phase}",
+  }
+}

@@ -1,0 +1,45 @@
+fn dataflow_of(lines: [Str]) -> Dataflow { Dataflow(config.parse(lines.join("\n"))) }
+
+fn delays(lines: [Str]) -> List<Size> { dataflow_of(lines).taps.map(tap => tap.delay) }
+
+test "crossing a row of cells takes a cycle for each" {
+  length = each(1..6)
+  cells = List.filled_by(length, column => "cell 0 {column}: pass west").join("\n")
+  expect delays(["grid 1 {length}", "input a west 0", "output b east 0", cells]) == [length]
+}
+
+test "a delay counts from the start of the row's rotation to the output's phase" {
+  expect delays([
+    "grid 1 1 period 3",
+    "input a west 0 phase 1",
+    "output soon east 0 phase 2",
+    "output later east 0 phase 0",
+    "output last east 0 phase 1",
+    "cell 0 0: hold; pass west; hold",
+  ]) == [2, 3, 4]
+}
+
+test "an output that no input reaches is refused" {
+  cell = each("", "cell 0 0: pass 1", "cell 0 0: pass north", "cell 0 0: hold; pass west")
+  expect delays([
+    "grid 1 1 period 2",
+    "input a west 0",
+    "output b east 0",
+    cell,
+  ]) fails ConfigError { message: "no input reaches output b in phase 0", .. }
+}
+
+test "groups follow the flow of values, and a feedback loop stays together" {
+  groups = dataflow_of([
+    "grid 1 4",
+    "input a west 0",
+    "output b east 0",
+    "cell 0 3: pass west",
+    "cell 0 2: pass west",
+    "cell 0 1: add west east",
+    "cell 0 0: pass west",
+  ]).groups
+  expect groups.map(found => found.nodes.map(node => node.slot.cell.column).sorted())
+    == [[0], [1, 2], [3]]
+  expect groups.map(found => found.has_feedback) == [false, true, false]
+}
