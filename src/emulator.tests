@@ -1,4 +1,7 @@
+import random
 import ./config
+import ./model { Outcome, Timed }
+import ./random_grids { any_machine, any_stream, config_text }
 
 // `near` doubles a sample in 1 cycle, and `far` adds one to that in 2 more.
 const two_outputs = """
@@ -55,5 +58,78 @@ test "results don't pile up" {
   for _ in 0..1000 {
     emulator.add_row([Sample { value: 1 }], _ => {})
     expect emulator.outlets.all(outlet => outlet.values.size <= 2 and outlet.ticks.size <= 5)
+  }
+}
+
+fn record(edit outcome: Outcome, row: [Sample]) {
+  for i, sample in row {
+    number: Int? = if sample.value.is_valid() { Int(sample.value) } else { none }
+    outcome.results[i].push(Timed { number, tick: sample.tick })
+  }
+}
+
+// Runs a stream with flushes at random, and describes the run in the model's terms.
+fn Emulator.outcome(take self, stream: [List<Timed>], edit rng: random.Rng) -> Outcome {
+  var outcome = Outcome { results: List.filled(@outlets.size, List<Timed>()) }
+  for samples in stream {
+    row = samples.map(sample => Sample {
+      value: if sample.number is some(number) { Value(number) } else { value.invalid },
+      tick: sample.tick,
+    })
+
+    @add_row(row, results => record(edit outcome, results))
+    while rng.chance(0.1) { @flush(results => record(edit outcome, results)) }
+  }
+
+  @finish(results => record(edit outcome, results))
+  outcome.cycles = @timeline.cycles
+  outcome.input_pauses = @timeline.input_pauses
+  outcome.output_pauses = @timeline.output_pauses
+  for cell, usage in @engine.usage() {
+    outcome.usage[(cell.row, cell.column)] = [usage.computed, usage.routed, usage.overflowed]
+  }
+
+  outcome
+}
+
+fn compare_with_model(seed: u64) -> Outcome {
+  var rng = random.new(seed)
+  machine = any_machine(edit rng)
+  stream = any_stream(edit rng, machine, rng.below(25))
+  flow = Dataflow(config.parse(config_text(machine)))
+  for i, port in machine.outputs { expect machine.delay(port) == flow.taps[i].delay }
+
+  emulator = Emulator(flow, machine.depth, machine.read_every, block_size: rng.between(1, 12))
+  expected = machine.run(stream)
+  expect emulator.outcome(stream, edit rng) == expected
+  expected
+}
+
+test "values, ticks, delays and usage match the model's" (seed: u64) {
+  _ = compare_with_model(seed)
+}
+
+test "the random grids give valid results, overflows and both kinds of pause" {
+  outcomes = List.filled_by(100, seed => compare_with_model(u64(seed)))
+  results = outcomes.flat_map(outcome => outcome.results.join([]))
+  expect results.count(item => item.number is not none) > results.size / 3
+  expect outcomes.count(outcome => outcome.usage.any((_, counts) => counts[2] > 0)) > 20
+  expect outcomes.count(outcome => outcome.input_pauses > 0 and outcome.output_pauses > 0) > 10
+}
+
+test "pauses change no result, and without them each leaves after its fixed delay" (seed: u64) {
+  var rng = random.new(seed)
+  machine = any_machine(edit rng)
+  flow = Dataflow(config.parse(config_text(machine)))
+  late = any_stream(edit rng, machine, rng.below(25))
+  prompt = late.map(row => row.map(sample => Timed { ..sample, tick: 0 }))
+
+  paused = Emulator(flow, machine.depth, 40).outcome(late, edit rng)
+  smooth = Emulator(flow, 1, 1).outcome(prompt, edit rng)
+  expect paused.usage == smooth.usage and paused.cycles == smooth.cycles
+  for i, tap in flow.taps {
+    expect paused.results[i].map(item => item.number) == smooth.results[i].map(item => item.number)
+    expect smooth.results[i].map(item => item.tick)
+      == List.filled_by(late.size, row => row * machine.period + tap.delay)
   }
 }
