@@ -6,6 +6,7 @@ import io
 import ./config { ConfigError }
 import ./dataflow { Dataflow }
 import ./emulator { Emulator }
+import ./report
 import ./stream { BadLine }
 import ./timing { Count, OutOfTicks }
 
@@ -29,6 +30,7 @@ fn load(file: cli.File) -> Dataflow { Dataflow(config.parse(io.read_text(file.pa
 fn run(options: Run) {
   var emulator = Emulator(load(options.config), options.queue, options.read_every)
   stream.run(edit emulator, io.reader_or_stdin(options.samples?.path()), options.ticks)
+  io.print_error(report.text(emulator))
 }
 
 fn main() -> u8 {

@@ -89,3 +89,26 @@ test "a reader that goes away ends the tool with 141" with scenarios {
     expect process.wait_for_exit(1m) == 141
   })
 }
+
+test "the report gives the pauses, the delay and each cell's usage" with scenarios {
+  with_tool(() => {
+    // Of 6 cycles, the adder computes in 3 and overflows in 1 of those. The second row is unused.
+    write_file("roomy", adder.replace("grid 1 2", "grid 2 2"))
+    samples = "1 2@3\n3 x\n2147483647 1\n5 6\n"
+    expect run_command("run roomy --queue 1 --read-every 4", input: samples).stderr == """
+      grid    2 x 2, with 2 cells configured
+      rows    4, at 1 cycle each
+      ticks   15, of which 6 ran a cycle
+      paused  3 for input, 6 for output
+      delay   2 cycles to sum
+
+      cell  computing  routing   idle  overflows
+      0 0       50.0%     0.0%  50.0%          1
+      0 1        0.0%    33.3%  66.7%          0
+      all       12.5%     8.3%  79.2%          1
+
+      """
+    expect run_command("run adder").stderr
+      .ends_with("all        0.0%     0.0%  100.0%          0\n")
+  })
+}

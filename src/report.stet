@@ -1,0 +1,54 @@
+// The summary of a run: its ticks, each output's delay, and how each cell spent its cycles.
+
+import unicode
+import ./emulator { Emulator }
+import ./engine { Usage }
+
+pub fn text(emulator: Emulator) -> Text { "{summary(emulator)}\n{cell_usage(emulator).trim_end()}" }
+
+fn summary(emulator: Emulator) -> Text {
+  config = emulator.flow.config
+  timeline = emulator.timeline
+  cells = config.cells.size.with_noun("cell", "cells")
+  var lines = "grid    {config.rows} x {config.columns}, with {cells} configured\n"
+  lines.add("rows    {emulator.rows}, at {config.period.with_noun("cycle", "cycles")} each\n")
+  lines.add("ticks   {timeline.now}, of which {timeline.cycles} ran a cycle\n")
+  lines.add("paused  {timeline.input_pauses} for input, {timeline.output_pauses} for output\n")
+  for i, tap in emulator.flow.taps {
+    lines.add("delay   {tap.delay.with_noun("cycle", "cycles")} to {config.outputs[i].name}\n")
+  }
+
+  lines
+}
+
+fn cell_usage(emulator: Emulator) -> Text {
+  config = emulator.flow.config
+  cycles = F64(emulator.timeline.cycles)
+  var lines: List<List<Text>> = [["cell", "computing", "routing", "idle", "overflows"]]
+  var total = Usage {}
+  cells = emulator.engine.usage().entry_list().sorted_by(cell => (cell.key.row, cell.key.column))
+  for cell in cells {
+    usage = cell.value
+    lines.push(usage_line("{cell.key.row} {cell.key.column}", usage, cycles))
+    total.computed += usage.computed
+    total.routed += usage.routed
+    total.overflowed += usage.overflowed
+  }
+
+  lines.push(usage_line("all", total, cycles * F64(config.rows * config.columns)))
+  unicode.format_table(lines, [:left, :right, :right, :right, :right])
+}
+
+fn usage_line(label: Str, usage: Usage, cycles: F64) -> List<Text> {
+  computing = share(usage.computed + usage.overflowed, cycles)
+  routing = share(usage.routed, cycles)
+  busy = share(usage.computed + usage.overflowed + usage.routed, cycles)
+  [label, percent(computing), percent(routing), percent(1.0 - busy), "{usage.overflowed}"]
+}
+
+// An empty stream runs no cycles.
+fn share(count: Int, cycles: F64) -> F64 {
+  if count == 0 { 0.0 } else { F64(count) / cycles }
+}
+
+fn percent(fraction: F64) -> Text { "{(100.0 * fraction).to_fixed(1)}%" }
