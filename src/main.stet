@@ -12,7 +12,8 @@ import ./timing { Count, OutOfTicks }
 
 // Emulates a grid of reconfigurable arithmetic cells.
 type Command =
-  | run(Run)  // run a stream of samples through a configuration
+  | run(Run)                 // run a stream of samples through a configuration
+  | words(config: cli.File)  // check a configuration, and list its words' bits and meanings
 
 data Run {
   config: cli.File,          // the configuration
@@ -30,7 +31,7 @@ fn load(file: cli.File) -> Dataflow { Dataflow(config.parse(io.read_text(file.pa
 fn run(options: Run) {
   var emulator = Emulator(load(options.config), options.queue, options.read_every)
   stream.run(edit emulator, io.reader_or_stdin(options.samples?.path()), options.ticks)
-  io.print_error(report.text(emulator))
+  io.print_error(report.run(emulator))
 }
 
 fn main() -> u8 {
@@ -38,6 +39,7 @@ fn main() -> u8 {
   {
     match command {
       :run(options) => run(options)
+      :words(file) => io.write_stdout(report.words(load(file).config))
     }
   } catch failure {
     return match failure {

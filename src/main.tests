@@ -112,3 +112,15 @@ test "the report gives the pauses, the delay and each cell's usage" with scenari
       .ends_with("all        0.0%     0.0%  100.0%          0\n")
   })
 }
+
+test "words are listed in both forms, whichever they were written in" with scenarios {
+  with_tool(() => {
+    ports = "input a west 0\noutput b east 0"
+    write_file("mixed", "grid 1 1 period 2\n{ports}\ncell 0 0: add west -2; 0x45500000")
+    expect output_of("words mixed").lines() == [
+      "cell  word  bits        meaning",
+      "0 0   0     0x2460fffe  add west -2",
+      "0 0   1     0x45500000  mul self self",
+    ]
+  })
+}

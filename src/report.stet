@@ -1,10 +1,25 @@
-// The summary of a run: its ticks, each output's delay, and how each cell spent its cycles.
+// What the command prints for people to read.
 
 import unicode
+import ./config { Config }
 import ./emulator { Emulator }
 import ./engine { Usage }
 
-pub fn text(emulator: Emulator) -> Text { "{summary(emulator)}\n{cell_usage(emulator).trim_end()}" }
+// Each cell's words in the order of their rotation, as bits and as mnemonics.
+pub fn words(config: Config) -> Text {
+  var lines: List<List<Text>> = [["cell", "word", "bits", "meaning"]]
+  for position, cell in config.cells {
+    for i, word in cell.words {
+      bits = "0x{word.encode().hex(8)}"
+      lines.push(["{position.row} {position.column}", "{i}", bits, word.mnemonic()])
+    }
+  }
+
+  unicode.format_table(lines, [])
+}
+
+// A run's ticks, each output's delay, and how each cell spent its cycles.
+pub fn run(emulator: Emulator) -> Text { "{summary(emulator)}\n{cell_usage(emulator).trim_end()}" }
 
 fn summary(emulator: Emulator) -> Text {
   config = emulator.flow.config
