@@ -124,3 +124,41 @@ test "words are listed in both forms, whichever they were written in" with scena
     ]
   })
 }
+
+const wave: [u8] = embed "../examples/wave.grid"
+const breaking: [u8] = embed "../examples/breaking.grid"
+const buoy: [u8] = embed "../examples/buoy.grid"
+
+fn expect_results(example: [u8], samples: [Text], expected: [Text]) {
+  with_tool(() => {
+    write_file("example", example)
+    expect output_of("run example", samples.join("\n")) == expected.map(line => "{line}\n").join("")
+  })
+}
+
+test "the wave example agrees with its formula" (points: List<(i16, i16)>) with scenarios {
+  expected = List.filled_by(points.size, row => {
+    if row < 2 { return "x" }
+    (now, before) = points[row - 1]
+    curvature = Int(points[row - 2].0) - 2 * Int(now) + points[row].0
+    "{2 * Int(now) - before + (curvature + 2).floor_div(4)}"
+  })
+
+  expect_results(wave, points.map(((now, before)) => "{now} {before}"), expected)
+}
+
+test "the breaking example limits a wave by the depth" with scenarios {
+  samples: List<Text> = ["1000 24576 5000", "1000 24576 1000", "1000 16384 x"]
+  expect_results(breaking, samples, ["1500 0", "780 1", "x x"])
+}
+
+test "the buoy example agrees with its formula, over several blocks" with scenarios {
+  pushes = List.filled_by(600, t => if t % 50 == 0 { 1000 + t } else { 0 })
+  var last = 0, earlier = 0, expected = List<Text>()
+  for push in pushes {
+    (last, earlier) = ((7 * last + 2).floor_div(4) + (4 - 7 * earlier).floor_div(8) + push, last)
+    expected.push("{last}")
+  }
+
+  expect_results(buoy, pushes.map(push => "{push}"), expected)
+}
