@@ -133,16 +133,23 @@ fn find_taps(config: Config, nodes: [Node], indexes: Map<Slot, Size>) -> List<Ta
   network = graph.Network.from_edges(start + 1, routes) else panic("every route joins two nodes")
   earliest = network.shortest_paths([start], cycles)
   config.outputs.map(port => {
-    source = slot_before(config, config.edge_cell(port), port.phase)
-    index = indexes.get(source) else fail unreached(port)
-    computed_at = earliest.cost(index) else fail unreached(port)
-    Tap { source, delay: computed_at + 1 }
+    cell = config.edge_cell(port)
+    delays = List.filled_by(config.period, phase => {
+      index = try indexes.get(slot_before(config, cell, phase))
+      earliest.cost(index).map(computed_at => computed_at + 1)
+    })
+
+    delay = delays[port.phase] else fail unreached(port, delays)
+    Tap { source: slot_before(config, cell, port.phase), delay }
   })
 }
 
-fn unreached(output: Port) -> ConfigError {
-  ConfigError {
-    line_number: none,
-    message: "no input reaches output {output.name} in phase {output.phase}",
+// `delays` has the delay that the output would have in each phase.
+fn unreached(output: Port, delays: [Int?]) -> ConfigError {
+  var message = "no input reaches output {output.name} in phase {output.phase}"
+  if delays.find_where(delay => delay is not none) is some(phase) {
+    message.add(", but one does in phase {phase}")
   }
+
+  ConfigError { line_number: none, message }
 }

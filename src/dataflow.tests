@@ -43,3 +43,15 @@ test "groups follow the flow of values, and a feedback loop stays together" {
     == [[0], [1, 2], [3]]
   expect groups.map(found => found.has_feedback) == [false, true, false]
 }
+
+test "an output in the wrong phase is told of a right one" {
+  expect delays([
+    "grid 1 1 period 2",
+    "input a west 0",
+    "output b east 0",
+    "cell 0 0: pass west",
+  ]) fails ConfigError {
+    message: "no input reaches output b in phase 0, but one does in phase 1",
+    ..,
+  }
+}
