@@ -3,7 +3,6 @@
 // Every rotation is wired alike, and a pause stops all cells together. So the graph says all that
 // there is to know about which values meet, and how long they take to cross the grid.
 
-import arrays
 import graph
 import ./alu { Operation }
 import ./config { Config, ConfigError, Port, Position, Side }
@@ -49,13 +48,12 @@ pub fn Dataflow.new(take config: Config) -> Dataflow {
 }
 
 fn wire(config: Config, slot: Slot, word: Word) -> Node {
-  sources: [Source; 3] = if word.operation == :hold {
-    [:own, :unused, :unused]
-  } else {
-    word.sources
-  }
-
-  operands = arrays.map(sources, source => find_operand(config, slot, source, word.constant))
+  first = if word.operation == :hold { Source.own } else { word.sources[0] }
+  operands = [
+    find_operand(config, slot, first, word.constant),
+    find_operand(config, slot, word.sources[1], word.constant),
+    find_operand(config, slot, word.sources[2], word.constant),
+  ]
   Node { slot, operation: word.operation, operands }
 }
 

@@ -4,7 +4,6 @@
 // block. A node outside a feedback loop fills its whole lane in one vectorized sweep, and only the
 // nodes of a loop have to take turns. Pauses change no value, so they're left to timing.stet.
 
-import arrays
 import ./alu { Operation }
 import ./config { Position }
 import ./dataflow { Dataflow, Operand, Slot }
@@ -64,7 +63,8 @@ pub fn Engine.new(flow: Dataflow, block_size: Size) -> Engine {
   stages = flow.groups.map(group => {
     steps = group.nodes.map(node => {
       // Operands get their lanes first, since a sweep needs them to lie below its own.
-      operands = arrays.map(node.operands, operand => layout.read_address(operand))
+      [a, b, c] = node.operands
+      operands: [Size; 3] = [layout.read_address(a), layout.read_address(b), layout.read_address(c)]
       Step { operation: node.operation, operands, lane: layout.lane(:computed(node.slot)) }
     })
 
