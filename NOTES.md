@@ -8,6 +8,8 @@ researchers.
   might wrap or saturate, but a wrong wave height would then look valid.
 - **Where do late inputs and full outputs come from?** Here they're in emulated time, so a run can
   be repeated: a sample may say when it arrives, and options set how fast the outputs are read.
+- **Which result belongs to a row?** Here it's the first that the row can affect, so the delay is
+  worked out and not declared. A route that's too long by mistake silently brings an earlier row.
 - **How many is "a few" words?** Here a cell has up to 16.
 
 ## Rules that must always hold
@@ -19,3 +21,20 @@ researchers.
 4. Apart from pauses, every result leaves exactly the reported delay after its row began.
 5. A cell does what its binary word says, and a word that means nothing is refused.
 6. A longer stream takes no more memory.
+
+## Other rules
+- Row 0 is on the north edge, and column 0 on the west edge.
+- An unconfigured cell reads as invalid, and so does an edge with no input in that phase.
+- A grid needs an input and an output, and an output that no input reaches is refused.
+- Port names are unique. Two inputs may share a place only in different phases.
+- Every declared input is required: the grid waits for a late one, even if no cell reads it.
+- A result can be read from its queue in the tick after it leaves, and its place is free in the
+  tick that it's read.
+- A tick that lacks both a sample and room counts as a pause for input.
+- After the last row, the grid runs whole rotations on invalid inputs until the last results have
+  left. Usage counts those cycles too. An empty stream runs none.
+- A cell is routing when a `pass` moves a valid value, computing when another operation has its
+  operands, and idle when it holds or lacks one. The `all` line includes unconfigured cells.
+- A bad line ends the stream. The rows before it get their results, and there's no report.
+- To keep memory fixed, a line of samples may have 65,536 bytes, and 64 more for each input.
+- A run that would last over 10^18 ticks stops with an error.
