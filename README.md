@@ -35,14 +35,15 @@ examples/ has a step of the wave equation, breaking surf, and a buoy that needs 
 
 ## Configurations
 
-    grid 1 2 period 2                     # rows, columns, and the cycles in a rotation (1 to 16)
-    input a west 0                        # a name, an edge, and a row or column along it
+    grid 1 2 period 2                           # rows, columns, and cycles in a rotation (1 to 16)
+    input a west 0                              # a name, an edge, and a row or column along it
     input b west 0 phase 1
     output total east 0 phase 1
-    cell 0 0: pass west; mul self west    # a row, a column, and words to use in rotation
-    cell 0 1 start 0: 0x25400000; hold    # the bits of `add self west`
+    cell 0 0 start 0: pass west; mul self west  # a row, a column, and words to use in rotation
+    cell 0 1 start 0: 0x25400000; hold          # the bits of `add self west`
 
-That one keeps a running total of `a * b`. A period is 1 and a phase is 0 unless you give them.
+That one keeps a running total of `a * b`. Both cells need a `start`, since a total that meets one
+invalid value stays invalid. A period is 1 and a phase is 0 unless you give them.
 
 Each cell holds one value, which is invalid at first unless it has a `start`. In each cycle, every
 cell runs its next word on the values from the cycle before. Its number of words has to divide the
@@ -88,9 +89,9 @@ In each **tick** of the emulated clock, the whole grid either runs a cycle or pa
 - A cell is only ever wired to its own or a neighbor's value from the phase before, a port beside
   it, or a constant.
 - A word means the same after it's encoded and decoded, and no two bit patterns mean the same word.
-- Given its samples' arrival and the outputs that are due, a cycle runs in the first tick that has
-  the samples and room, and no queue overflows. The ticks that ran and paused add up to the clock.
-  That room is never reported later than it appears is only tested.
+- A cycle never runs before its samples arrive or while a queue that it writes to is full, and the
+  ticks that ran and paused add up to the clock. Finding which ports are due in a cycle is only
+  tested, and so is that a pause for output ends as soon as there's room.
 
 ## What's only tested
 

@@ -162,3 +162,15 @@ test "the buoy example agrees with its formula, over several blocks" with scenar
 
   expect_results(buoy, pushes.map(push => "{push}"), expected)
 }
+
+test "README.md's running total, whose inputs share a place" with scenarios {
+  running_total = """
+    grid 1 2 period 2
+    input a west 0
+    input b west 0 phase 1
+    output total east 0 phase 1
+    cell 0 0 start 0: pass west; mul self west
+    cell 0 1 start 0: 0x25400000; hold
+    """
+  expect_results(running_total, ["2 3", "4 5", "x 1", "1 1"], ["6", "26", "x", "x"])
+}
