@@ -1,7 +1,7 @@
 import random
 import ./config
 import ./model { Outcome, Timed }
-import ./random_grids { any_machine, any_stream, config_text }
+import ./random_grids { Temper, any_machine, any_stream, config_text }
 
 // `near` doubles a sample in 1 cycle, and `far` adds one to that in 2 more.
 const two_outputs = """
@@ -69,7 +69,12 @@ fn record(edit outcome: Outcome, row: [Sample]) {
 }
 
 // Runs a stream with flushes at random, and describes the run in the model's terms.
-fn Emulator.outcome(take self, stream: [List<Timed>], edit rng: random.Rng) -> Outcome {
+fn Emulator.outcome(
+  take self,
+  stream: [List<Timed>],
+  edit rng: random.Rng,
+  flush_chance: F64 = 0.1,
+) -> Outcome {
   var outcome = Outcome { results: List.filled(@outlets.size, List<Timed>()) }
   for samples in stream {
     row = samples.map(sample => Sample {
@@ -78,7 +83,7 @@ fn Emulator.outcome(take self, stream: [List<Timed>], edit rng: random.Rng) -> O
     })
 
     @add_row(row, results => record(edit outcome, results))
-    while rng.chance(0.1) { @flush(results => record(edit outcome, results)) }
+    while rng.chance(flush_chance) { @flush(results => record(edit outcome, results)) }
   }
 
   @finish(results => record(edit outcome, results))
@@ -115,6 +120,37 @@ test "the random grids give valid results, overflows and both kinds of pause" {
   expect results.count(item => item.number is not none) > results.size / 3
   expect outcomes.count(outcome => outcome.usage.any((_, counts) => counts[2] > 0)) > 20
   expect outcomes.count(outcome => outcome.input_pauses > 0 and outcome.output_pauses > 0) > 10
+}
+
+// Runs a grid of up to 12 x 12 for over two of the command's own blocks, which are mostly full.
+fn compare_at_full_size(seed: u64, temper: Temper) -> (Dataflow, Outcome) {
+  var rng = random.new(seed)
+  machine = any_machine(edit rng, longest_side: 12, temper: temper)
+  stream = any_stream(edit rng, machine, rng.between(513, 600), temper)
+  flow = Dataflow(config.parse(config_text(machine)))
+  for i, port in machine.outputs { expect machine.delay(port) == flow.taps[i].delay }
+
+  emulator = Emulator(flow, machine.depth, machine.read_every)
+  expected = machine.run(stream)
+  expect emulator.outcome(stream, edit rng, flush_chance: 0.001) == expected
+  (flow, expected)
+}
+
+test "large grids and long streams match the model too" (seed: u64, temper: Temper) {
+  set_time_limit(120s)
+  _ = compare_at_full_size(seed, temper)
+}
+
+test "the calm grids have feedback, long delays, and results that still vary at the end" {
+  set_time_limit(120s)
+  runs = List.filled_by(12, seed => compare_at_full_size(u64(seed), :calm))
+  lively = runs.filter(((_, outcome)) => outcome.results.any(results => {
+    Set.of(results[512..].map(item => item.number)).size > 5
+  }))
+
+  expect runs.all(((_, outcome)) => outcome.results.join([]).all(item => item.number is not none))
+  expect lively.count(((flow, _)) => flow.groups.any(group => group.nodes.size > 16)) >= 2
+  expect lively.count(((flow, _)) => flow.taps.any(tap => tap.delay > 8)) >= 2
 }
 
 test "pauses change no result, and without them each leaves after its fixed delay" (seed: u64) {

@@ -1,6 +1,8 @@
 // These tests run the real main on a simulated machine.
 
+import random
 import server/scenarios { CommandResult, becomes_true, run_command, start_command, write_file }
+import ./random_grids { Temper, any_machine, any_stream, config_text, stream_text }
 
 const adder = """
   grid 1 2
@@ -110,6 +112,35 @@ test "the report gives the pauses, the delay and each cell's usage" with scenari
       """
     expect run_command("run adder").stderr
       .ends_with("all        0.0%     0.0%  100.0%          0\n")
+  })
+}
+
+test "the command prints what the model does, when a stream ends near the end of a block" (
+  seed: u64,
+  temper: Temper,
+) with scenarios {
+  set_time_limit(120s)
+  var rng = random.new(seed)
+  machine = any_machine(edit rng, longest_side: 6, temper: temper)
+  stream = any_stream(edit rng, machine, 256 * rng.between(1, 2) + rng.between(-3, 2), temper)
+  expected = machine.run(stream)
+  results = List.filled_by(stream.size, row => expected.results.map(column => column[row]))
+  with_tool(() => {
+    write_file("random", config_text(machine))
+    write_file("samples", stream_text(stream))
+    options = "--ticks --queue {machine.depth} --read-every {machine.read_every}"
+    outcome = run_command("run random samples {options}")
+    expect outcome.exit_code == 0 and outcome.stdout == stream_text(results)
+
+    report = outcome.stderr.lines()
+    ticks = expected.cycles + expected.input_pauses + expected.output_pauses
+    expect report[2] == "ticks   {ticks}, of which {expected.cycles} ran a cycle"
+    expect report[3]
+      == "paused  {expected.input_pauses} for input, {expected.output_pauses} for output"
+    for i, port in machine.outputs {
+      delay = machine.delay(port) else panic("an input reaches each output")
+      expect report[4 + i] == "delay   {delay.with_noun("cycle", "cycles")} to out{i}"
+    }
   })
 }
 

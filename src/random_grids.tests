@@ -5,25 +5,34 @@ import ./model { Cell, Machine, Port, Timed }
 
 fn pick(edit rng: Rng, choices: [Int]) -> Int { choices[rng.below(choices.size)] }
 
+// A wild machine's feedback loops turn invalid within a few rows. A calm one never overflows or
+// lacks an operand, so its values still show a mistake after hundreds.
+pub type Temper = wild | calm
+
 // An input reaches each of the machine's outputs.
-pub fn any_machine(edit rng: Rng) -> Machine {
+pub fn any_machine(edit rng: Rng, longest_side: Size = 4, temper: Temper = :wild) -> Machine {
   loop {
     var machine = Machine {
-      rows: rng.between(1, 4),
-      columns: rng.between(1, 4),
+      rows: rng.between(1, longest_side),
+      columns: rng.between(1, longest_side),
       period: pick(edit rng, [1, 1, 1, 2, 2, 3, 4, 6, 16]),
       depth: rng.between(1, 4),
       read_every: pick(edit rng, [1, 2, 3, 7]),
     }
 
-    for _ in 0..rng.between(1, 8) { machine.inputs.push_unique(any_port(edit rng, machine)) }
+    for _ in 0..rng.between(1, 2 * longest_side) {
+      machine.inputs.push_unique(any_port(edit rng, machine))
+    }
 
     // Feedback soon spreads an invalid value everywhere, so half of the machines have little.
     codes: List<Int> = if rng.chance(0.5) { [1, 4] } else { [1, 2, 3, 4, 5] }
     for row in 0..machine.rows {
       for column in 0..machine.columns {
-        if rng.chance(0.03) { continue }
-        machine.cells[(row, column)] = any_cell(edit rng, machine, row, column, codes)
+        if temper == :calm {
+          machine.cells[(row, column)] = calm_cell(edit rng, machine, row, column, codes)
+        } else if not rng.chance(0.03) {
+          machine.cells[(row, column)] = any_cell(edit rng, machine, row, column, codes)
+        }
       }
     }
 
@@ -65,14 +74,46 @@ fn any_cell(edit rng: Rng, machine: Machine, row: Int, column: Int, codes: [Int]
   Cell { start: if rng.chance(0.9) { any_number(edit rng) } else { none }, words }
 }
 
+// It adds or subtracts only samples and constants, so values grow slowly even in a feedback loop.
+fn calm_cell(edit rng: Rng, machine: Machine, row: Int, column: Int, codes: [Int]) -> Cell {
+  neighbors = codes.filter(code => {
+    (to_row, to_column) = model.toward(row, column, code)
+    0 <= to_row < machine.rows and 0 <= to_column < machine.columns
+  })
+
+  words = List.filled_by(machine.period, phase => {
+    ports = [1, 2, 3, 4].filter(side => machine.inputs.has(Port { row, column, side, phase }))
+    opcode = pick(edit rng, if ports.is_empty() { [0, 1, 1, 2, 3, 3, 7, 8, 9, 11] } else { [2, 3] })
+    var word = opcode << 28, constant = 0
+    for i in 0..model.operand_counts[opcode] {
+      choices = if i == 1 and opcode <= 3 { ports } else { neighbors }
+      code = if choices.is_empty() { 6 } else { pick(edit rng, choices) }
+      word += code << (24 - 4 * i)
+      if code == 6 { constant = rng.between(-9, 9).floor_mod(65_536) }
+    }
+
+    word + constant
+  })
+
+  Cell { start: rng.between(-9, 9), words }
+}
+
 fn any_number(edit rng: Rng) -> Int {
   if rng.chance(0.9) { return rng.between(-9, 9) }
   pick(edit rng, [-1, 1]) * pick(edit rng, [8192, 32_768, 46_341, 1 << 30, (1 << 31) - 1])
 }
 
-pub fn any_stream(edit rng: Rng, machine: Machine, length: Size) -> List<List<Timed>> {
+pub fn any_stream(
+  edit rng: Rng,
+  machine: Machine,
+  length: Size,
+  temper: Temper = :wild,
+) -> List<List<Timed>> {
   List.filled_by(length, row => machine.inputs.map(_ => Timed {
-    number: if rng.chance(0.97) { any_number(edit rng) } else { none },
+    number: match temper {
+      :calm => rng.between(-999, 999)
+      :wild => if rng.chance(0.97) { any_number(edit rng) } else { none }
+    },
     tick: if rng.chance(0.1) { rng.below(3 * row * machine.period + 9) } else { 0 },
   }))
 }
@@ -88,6 +129,15 @@ pub fn config_text(machine: Machine) -> Text {
   }
 
   text
+}
+
+// A line for each row, with every tick.
+pub fn stream_text(stream: [List<Timed>]) -> Text {
+  stream.map(row => "{row.map(item => timed_text(item)).join(" ")}\n").join("")
+}
+
+fn timed_text(item: Timed) -> Text {
+  if item.number is some(number) { "{number}@{item.tick}" } else { "x@{item.tick}" }
 }
 
 fn port_text(port: Port) -> Text {
