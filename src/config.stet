@@ -27,6 +27,23 @@ pub type Config {
   pub readonly outputs: List<Port> = [],
   pub readonly cells: Map<Position, Cell> = Map(),  // The other cells are always invalid.
 }
+  claim every position, cell in @cells {
+    0 <= position.row < @rows
+      and 0 <= position.column < @columns
+      and cell.words.size > 0
+      and @period % cell.words.size == 0
+  }
+
+  // Every port acts in some phase, and no input hides another.
+  claim every port in @inputs { port.phase < @period }
+  claim every port in @outputs { port.phase < @period }
+  claim every j, later in @inputs {
+    every i in 0..j { not share_a_place(@inputs[i], later) }
+  }
+
+spec fn share_a_place(a: Port, b: Port) -> Bool {
+  a.side == b.side and a.index == b.index and a.phase == b.phase
+}
 
 pub data ConfigError { line_number: Int?, message: Text }
 

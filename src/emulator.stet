@@ -4,11 +4,9 @@
 
 import ./dataflow { Dataflow }
 import ./engine { Engine }
+import ./machine { Sample }
 import ./timing { Count, OutOfTicks, Tick, Timeline }
 import ./value { Value }
-
-// A value at the edge of the grid, with the tick that it arrives or leaves in.
-pub data Sample { value: Value, tick: Tick = 0 }
 
 // An output, with the results that are waiting for the rest of their rows.
 type Outlet {

@@ -3,7 +3,7 @@
 // `x` is an invalid sample, and `@40` gives a tick. Results are written in the same way, so one
 // grid's output can be another's input.
 
-import ./emulator { Sample }
+import ./machine { Sample }
 import ./timing { Tick }
 import ./value { Number, Value }
 

@@ -1,7 +1,8 @@
 // Streams lines of samples through an emulator to standard output, in fixed memory.
 
 import io
-import ./emulator { Emulator, Sample }
+import ./emulator { Emulator }
+import ./machine { Sample }
 import ./rows { RowError }
 import ./timing { OutOfTicks }
 
