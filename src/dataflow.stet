@@ -6,6 +6,7 @@
 import graph
 import ./alu { Operation }
 import ./config { Config, ConfigError, Port, Position, Side }
+import ./machine { Sample }
 import ./value { Value }
 import ./word { Source, Word }
 
@@ -31,11 +32,18 @@ pub type Dataflow {
   pub readonly groups: List<Group>,  // A group reads only itself and the ones before it.
   pub readonly taps: List<Tap>,      // There's one for each output.
 }
+  claim every group in @groups {
+    every node in group.nodes { is_wired(@config, node) }
+  }
 
 pub fn Dataflow.new(take config: Config) -> Dataflow {
   var nodes = List<Node>(), indexes = Map<Slot, Size>()
   for position, cell in config.cells {
+    invariant every node in nodes { is_wired(config, node) }
+
     for phase in 0..config.period {
+      invariant every node in nodes { is_wired(config, node) }
+
       slot = Slot { cell: position, phase }
       indexes[slot] = nodes.size
       nodes.push(wire(config, slot, cell.word_at(phase)))
@@ -48,6 +56,11 @@ pub fn Dataflow.new(take config: Config) -> Dataflow {
 }
 
 fn wire(config: Config, slot: Slot, word: Word) -> Node {
+  proved require config.cells.get(slot.cell) is some(cell)
+    and word == cell.words[slot.phase % cell.words.size]
+  proved require slot.phase < config.period
+  claim is_wired(config, result)
+
   first = if word.operation == :hold { Source.own } else { word.sources[0] }
   operands = [
     find_operand(config, slot, first, word.constant),
@@ -59,6 +72,10 @@ fn wire(config: Config, slot: Slot, word: Word) -> Node {
 
 fn find_operand(config: Config, slot: Slot, source: Source, constant: i16) -> Operand {
   require slot.phase < config.period
+  proved require config.cells.has(slot.cell)
+
+  // It's the very neighbor, input or constant that the source names.
+  claim is_source(config, slot, source, constant, result)
 
   // A value comes from no further than the next cell, and takes a cycle to do so.
   claim if result is :computed(from) {
@@ -96,6 +113,10 @@ fn slot_before(config: Config, cell: Position, phase: Size) -> Slot {
 }
 
 fn group(nodes: [Node], indexes: Map<Slot, Size>) -> List<Group> {
+  claim every group in result {
+    every node in group.nodes { nodes.has(node) }
+  }
+
   reads = graph.Graph.of(nodes, (edit edges, node) => {
     for operand in node.operands {
       if operand is :computed(slot) { edges.add(indexes[slot]) }
@@ -150,4 +171,142 @@ fn unreached(output: Port, delays: [Int?]) -> ConfigError {
   }
 
   ConfigError { line_number: none, message }
+}
+
+// The node does what its cell's word says in its phase.
+pub spec fn is_wired(config: Config, node: Node) -> Bool {
+  opaque
+
+  slot = node.slot
+  cell = config.cells.get(slot.cell) else return false
+  word = cell.words[slot.phase % cell.words.size]
+  first = if word.operation == :hold { Source.own } else { word.sources[0] }
+  slot.phase < config.period
+    and node.operation == word.operation
+    and is_source(config, slot, first, word.constant, node.operands[0])
+    and is_source(config, slot, word.sources[1], word.constant, node.operands[1])
+    and is_source(config, slot, word.sources[2], word.constant, node.operands[2])
+}
+
+spec fn is_source(
+  config: Config,
+  slot: Slot,
+  source: Source,
+  constant: i16,
+  operand: Operand,
+) -> Bool {
+  require config.cells.has(slot.cell)
+
+  if source == :unused { return operand == :fixed(value.invalid) }
+  if source == :constant { return operand == :fixed(Value(constant)) }
+  from = machine.toward(config, slot.cell, source)
+  if config.cells.has(from) {
+    return operand is :computed(before)
+      and before.cell == from
+      and is_just_before(config, before, slot.phase)
+  }
+
+  input = machine.input_at(config, from, slot.phase) else return operand == :fixed(value.invalid)
+  operand is :input(index) and index == input
+}
+
+pub spec fn is_just_before(config: Config, slot: Slot, phase: Int) -> Bool {
+  slot.phase + 1 == if phase == 0 { config.period } else { phase }
+}
+
+// What the processor gives for an operand in a rotation.
+pub spec fn value_of(
+  config: Config,
+  rows: [List<Sample>],
+  operand: Operand,
+  rotation: Int,
+) -> Value {
+  opaque
+
+  match operand {
+    :fixed(constant) => constant
+    :input(input) => machine.sample_at(rows, rotation, input).value
+    :computed(slot) =>
+      machine.shown(config, rows, slot.cell, rotation * config.period + slot.phase + 1)
+  }
+}
+
+// What the last phase computes is read in the next rotation.
+pub spec fn rotations_behind(config: Config, operand: Operand) -> Int {
+  Int(operand is :computed(slot) and slot.phase == config.period - 1)
+}
+
+pub spec fn value_read(
+  config: Config,
+  rows: [List<Sample>],
+  operand: Operand,
+  rotation: Int,
+) -> Value {
+  value_of(config, rows, operand, rotation - rotations_behind(config, operand))
+}
+
+// In every rotation, a node's operation on its operands gives what the processor's cell does.
+pub proof fn node_follows_its_cell(
+  config: Config,
+  rows: [List<Sample>],
+  node: Node,
+  rotation: Int,
+) {
+  require is_wired(config, node), rotation >= 0
+  claim value_of(config, rows, :computed(node.slot), rotation) == node.operation.apply(
+    value_read(config, rows, node.operands[0], rotation),
+    value_read(config, rows, node.operands[1], rotation),
+    value_read(config, rows, node.operands[2], rotation),
+  )
+
+  slot = node.slot
+  cell = config.cells[slot.cell]
+  word = cell.words[slot.phase % cell.words.size]
+  first = if word.operation == :hold { Source.own } else { word.sources[0] }
+  words_repeat(config.period, cell.words.size, rotation, slot.phase)
+  operand_is_its_source(config, rows, slot, first, word.constant, node.operands[0], rotation)
+  operand_is_its_source(
+    config,
+    rows,
+    slot,
+    word.sources[1],
+    word.constant,
+    node.operands[1],
+    rotation,
+  )
+  operand_is_its_source(
+    config,
+    rows,
+    slot,
+    word.sources[2],
+    word.constant,
+    node.operands[2],
+    rotation,
+  )
+}
+
+proof fn words_repeat(period: Int, count: Int, rotation: Int, phase: Int) {
+  require period > 0, count > 0, period % count == 0, rotation >= 0, phase >= 0
+  claim (rotation * period + phase) % count == phase % count
+}
+
+proof fn operand_is_its_source(
+  config: Config,
+  rows: [List<Sample>],
+  slot: Slot,
+  source: Source,
+  constant: i16,
+  operand: Operand,
+  rotation: Int,
+) {
+  require config.cells.has(slot.cell), slot.phase < config.period, rotation >= 0
+  require is_source(config, slot, source, constant, operand)
+  claim value_read(config, rows, operand, rotation) == machine.operand(
+    config,
+    rows,
+    slot.cell,
+    source,
+    constant,
+    rotation * config.period + slot.phase,
+  )
 }

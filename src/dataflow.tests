@@ -55,3 +55,22 @@ test "an output in the wrong phase is told of a right one" {
     ..,
   }
 }
+
+test "a corner cell tells its sides apart, and each neighbor from the others" {
+  flow = dataflow_of([
+    "grid 2 2",
+    "input above north 0",
+    "input beside west 0",
+    "output b west 0",
+    "cell 0 0: mac west north east",
+    "cell 0 1: mac south north -3",
+    "cell 1 1: hold",
+  ])
+  nodes = flow.groups.flat_map(found => found.nodes)
+  computed_at = [(0, 1), (1, 1)].map(((row, column)) => {
+    Operand.computed(Slot { cell: Position { row, column }, phase: 0 })
+  })
+
+  expect nodes[2].operands == [:input(1), :input(0), computed_at[0]]
+  expect nodes[1].operands == [computed_at[1], :fixed(value.invalid), :fixed(-3)]
+}
