@@ -27,11 +27,21 @@ pub data Tap { source: Slot, delay: Size }
 // One node, or all the nodes of a feedback loop, in the order of their phases.
 pub data Group { nodes: List<Node>, has_feedback: Bool }
 
+// Where a node is among the groups.
+pub data Rank { group: Size, index: Size }
+
 pub type Dataflow {
   pub readonly config: Config,
   pub readonly groups: List<Group>,  // A group reads only itself and the ones before it.
   pub readonly taps: List<Tap>,      // There's one for each output.
+  pub readonly ranks: ProofOnly<Map<Slot, Rank>>,
 }
+  claim can_run_in_order(@config, @groups, @ranks)
+  claim @taps.size == @config.outputs.size
+  // An output reads the cell beside it, in its own phase.
+  claim every i, tap in @taps {
+    is_tap_of(@config, @config.outputs[i], tap) and @ranks.has(tap.source)
+  }
   claim every group in @groups {
     every node in group.nodes { is_wired(@config, node) }
   }
@@ -52,7 +62,17 @@ pub fn Dataflow.new(take config: Config) -> Dataflow {
 
   groups = group(nodes, indexes)
   taps = find_taps(config, nodes, indexes)
-  Dataflow { config, groups, taps }
+
+  // Finding the groups and the delays is left to a library, so what proofs need of them is checked.
+  ranks = rank(groups)
+  if not check_order(config, groups, ranks) { panic("a node comes after those that it reads") }
+  for i, tap in taps {
+    if tap.delay % config.period != config.outputs[i].phase or not ranks.has(tap.source) {
+      panic("a delay ends at a node, in its output's phase")
+    }
+  }
+
+  Dataflow { config, groups, taps, ranks: proof_only(ranks) }
 }
 
 fn wire(config: Config, slot: Slot, word: Word) -> Node {
@@ -130,9 +150,47 @@ fn group(nodes: [Node], indexes: Map<Slot, Size>) -> List<Group> {
   })
 }
 
+fn rank(groups: [Group]) -> Map<Slot, Rank> {
+  claim every slot, rank in result { is_at(groups, rank, slot) }
+
+  var ranks = Map<Slot, Rank>()
+  for group, members in groups {
+    invariant every slot, rank in ranks { is_at(groups, rank, slot) }
+
+    for index, node in members.nodes {
+      invariant every slot, rank in ranks { is_at(groups, rank, slot) }
+
+      ranks[node.slot] = Rank { group, index }
+    }
+  }
+
+  ranks
+}
+
+fn check_order(config: Config, groups: [Group], ranks: Map<Slot, Rank>) -> Bool {
+  proved require every slot, rank in ranks { is_at(groups, rank, slot) }
+  claim result == can_run_in_order(config, groups, ranks)
+
+  every group, members in groups {
+    every index, node in members.nodes {
+      ranks.get(node.slot) == Rank { group, index } and node.operands.all(operand => {
+        :computed(slot) = operand else return true
+        source = ranks.get(slot) else return false
+        if source.group != group { return source.group < group }
+        members.has_feedback and (source.index < index or slot.phase == config.period - 1)
+      })
+    }
+  }
+}
+
 // An output's delay is the length of the shortest route to it from any input. So its result for a
 // row is the first that the row can affect, and no later row has a part in it.
 fn find_taps(config: Config, nodes: [Node], indexes: Map<Slot, Size>) -> List<Tap> {
+  claim if succeeds { result.size == config.outputs.size }
+  claim if succeeds {
+    every i, tap in result { is_beside(config, config.outputs[i], tap.source) }
+  }
+
   // One more node stands for the start of a rotation.
   start = nodes.size
   var routes = List<(Int, Int)>(), cycles = List<u32>()
@@ -212,6 +270,47 @@ spec fn is_source(
 
 pub spec fn is_just_before(config: Config, slot: Slot, phase: Int) -> Bool {
   slot.phase + 1 == if phase == 0 { config.period } else { phase }
+}
+
+pub spec fn is_tap_of(config: Config, output: Port, tap: Tap) -> Bool {
+  is_beside(config, output, tap.source) and tap.delay % config.period == output.phase
+}
+
+pub spec fn is_beside(config: Config, output: Port, source: Slot) -> Bool {
+  source.cell == machine.beside(config, output) and is_just_before(config, source, output.phase)
+}
+
+// No node is there twice, and each comes after the values that it reads have been computed.
+pub spec fn can_run_in_order(config: Config, groups: [Group], ranks: Map<Slot, Rank>) -> Bool {
+  (every slot, rank in ranks { is_at(groups, rank, slot) }) and every group, members in groups {
+    every index, node in members.nodes {
+      ranks.get(node.slot) == Rank { group, index } and every operand in node.operands {
+        is_ready(config, ranks, operand, Rank { group, index }, members.has_feedback)
+      }
+    }
+  }
+}
+
+pub spec fn is_at(groups: [Group], rank: Rank, slot: Slot) -> Bool {
+  rank.group < groups.size
+    and rank.index < groups[rank.group].nodes.size
+    and groups[rank.group].nodes[rank.index].slot == slot
+}
+
+// The nodes of a feedback loop take turns, so they may also read each other's earlier values.
+pub spec fn is_ready(
+  config: Config,
+  ranks: Map<Slot, Rank>,
+  operand: Operand,
+  reader: Rank,
+  has_feedback: Bool,
+) -> Bool {
+  :computed(slot) = operand else return true
+  source = ranks.get(slot) else return false
+  source.group < reader.group
+    or (has_feedback
+      and source.group == reader.group
+      and (source.index < reader.index or rotations_behind(config, operand) == 1))
 }
 
 // What the processor gives for an operand in a rotation.

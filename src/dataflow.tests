@@ -74,3 +74,26 @@ test "a corner cell tells its sides apart, and each neighbor from the others" {
   expect nodes[2].operands == [:input(1), :input(0), computed_at[0]]
   expect nodes[1].operands == [computed_at[1], :fixed(value.invalid), :fixed(-3)]
 }
+
+test "the check refuses groups that would read a value too soon, or compute one twice" {
+  flow = dataflow_of([
+    "grid 1 2 period 2",
+    "input a west 0",
+    "output b east 0",
+    "cell 0 0: pass west",
+    "cell 0 1: hold; add west self",
+  ])
+  feedback = flow.groups.find_where(found => found.has_feedback) else panic("there's a loop")
+  expect check_order(flow.config, flow.groups, rank(flow.groups))
+
+  var groups = copy flow.groups
+  match each(0..5) {
+    0 => groups.reverse()
+    1 => groups[feedback].nodes.reverse()
+    2 => groups[feedback].has_feedback = false
+    3 => groups.push(flow.groups[feedback])
+    else => _ = groups.remove(0)
+  }
+
+  expect not check_order(flow.config, groups, rank(groups))
+}

@@ -77,6 +77,15 @@ pub spec fn place(config: Config, port: Port) -> Position {
   }
 }
 
+// The cell that a port stands next to.
+pub spec fn beside(config: Config, port: Port) -> Position {
+  outside = place(config, port)
+  Position {
+    row: outside.row + Int(port.side == :north) - Int(port.side == :south),
+    column: outside.column + Int(port.side == :west) - Int(port.side == :east),
+  }
+}
+
 // After the last row, inputs are invalid and never late.
 pub spec fn sample_at(rows: [List<Sample>], row: Int, input: Int) -> Sample {
   if 0 <= row < rows.size and 0 <= input < rows[row].size { return rows[row][input] }
