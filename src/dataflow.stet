@@ -409,3 +409,21 @@ proof fn operand_is_its_source(
     rotation * config.period + slot.phase,
   )
 }
+
+// Adding a row to the stream changes nothing that was computed before it entered.
+pub proof fn later_row_is_unseen(
+  config: Config,
+  rows: [List<Sample>],
+  row: [Sample],
+  slot: Slot,
+  rotation: Int,
+) {
+  require config.cells.has(slot.cell), slot.phase < config.period, -1 <= rotation < rows.size
+  claim value_of(config, rows + [row], :computed(slot), rotation)
+    == value_of(config, rows, :computed(slot), rotation)
+
+  cycle = rotation * config.period + slot.phase + 1
+  if cycle >= 0 {
+    machine.nothing_outruns_the_clock(config, rows + [row], rows, slot.cell, cycle)
+  }
+}

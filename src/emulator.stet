@@ -26,8 +26,7 @@ pub type Emulator {
   pub readonly rows: Int = 0,
   outlets: List<Outlet>,
   rotations: Int = 0,
-  uncomputed: Size = 0,  // How many of the latest rotations are waiting for the engine.
-  is_due: List<Bool>,    // Scratch space, with an item for each output.
+  is_due: List<Bool>,  // Scratch space, with an item for each output.
 }
 
 // `block_size` affects only speed and memory.
@@ -82,17 +81,15 @@ fn Emulator.rotate<E>(edit self, row: [Sample], emit: fn([Sample]) fails E) {
     }
   }
 
-  for i, sample in row { @engine.set_input(i, @uncomputed, sample.value) }
+  @engine.load(row)
   @rotations += 1
-  @uncomputed += 1
-  if @uncomputed == @engine.block_size { @flush(emit) }
+  if @engine.uncomputed == @engine.block_size { @flush(emit) }
 }
 
 // Emits every row whose results have all left the grid, without waiting for a full block.
 pub fn Emulator.flush<E>(edit self, emit: fn([Sample]) fails E) {
-  @engine.run_block(@uncomputed)
-  first_rotation = @rotations - @uncomputed
-  @uncomputed = 0
+  @engine.run_block()
+  first_rotation = @rotations - @engine.last_block_size
   for i, edit outlet in @outlets {
     for offset, taken in @engine.output(i) {
       if outlet.is_due(first_rotation + offset, @rows) { outlet.values.push(taken) }

@@ -9,8 +9,8 @@ fn engine_for(grid: Str, cells: [Str], block_size: Size) -> Engine {
 fn Engine.feed(edit self, samples: [Value]) -> List<Value> {
   var taken = List<Value>()
   for block in samples.chunks(@block_size) {
-    for rotation, sample in block { @set_input(0, rotation, sample) }
-    @run_block(block.size)
+    for sample in block { @load([Sample { value: sample }]) }
+    @run_block()
     taken.extend(@output(0))
   }
 
