@@ -2,7 +2,9 @@
 //
 // A row enters in each rotation. The engine says what each output gets, and the timeline says when.
 
-import ./dataflow { Dataflow }
+part proofs/emulator
+
+import ./dataflow { Dataflow, Tap }
 import ./engine { Engine }
 import ./machine { Sample }
 import ./timing { Count, OutOfTicks, Tick, Timeline }
@@ -24,9 +26,36 @@ pub type Emulator {
   pub readonly engine: Engine,
   pub readonly timeline: Timeline,
   pub readonly rows: Int = 0,
+  pub readonly results: ProofOnly<List<List<Sample>>> = proof_only([]),  // All that `emit` has had.
   outlets: List<Outlet>,
+  longest_lag: Size,
   rotations: Int = 0,
+  emitted: Size = 0,   // How many of the outlets' rows have been emitted, if `emit` then failed.
   is_due: List<Bool>,  // Scratch space, with an item for each output.
+}
+  // The nth row of results is the nth row's: each is what the processor shows beside its output,
+  // the output's delay after that row's rotation began. No arrival, queue or block has a part in
+  // that.
+  claim @results.size <= @rows
+  claim every row, results in @results {
+    results.size == @flow.taps.size and every output, sample in results {
+      sample.value == result_of(@flow, @engine.rows, output, row)
+    }
+  }
+  claim is_consistent(self)
+
+// `@engine.rows` has the rows that were added, and then the empty ones that `finish` ran.
+pub spec fn result_of(flow: Dataflow, rows: [List<Sample>], output: Int, row: Int) -> Value {
+  require 0 <= output < flow.taps.size
+
+  cell = machine.beside(flow.config, flow.config.outputs[output])
+  machine.shown(flow.config, rows, cell, leaving_cycle(flow, output, row))
+}
+
+pub spec fn leaving_cycle(flow: Dataflow, output: Int, row: Int) -> Int {
+  require 0 <= output < flow.taps.size
+
+  row * flow.config.period + flow.taps[output].delay
 }
 
 // `block_size` affects only speed and memory.
@@ -36,11 +65,14 @@ pub fn Emulator.new(
   read_every: Count,
   block_size: Size = 256,
 ) -> Emulator {
+  claim identical(result.flow, flow) and result.rows == 0 and result.engine.rows.is_empty()
+
   period = flow.config.period
   outlets = flow.taps.map(tap => Outlet { phase: tap.delay % period, lag: tap.delay / period })
   Emulator {
     engine: Engine(flow, block_size),
     timeline: Timeline(outlets.size, queue_depth, read_every),
+    longest_lag: outlets.map(outlet => outlet.lag).max() else panic("a grid has an output"),
     is_due: List.filled(outlets.size, false),
     outlets,
     flow,
@@ -50,65 +82,167 @@ pub fn Emulator.new(
 // Feeds in a row, which has a sample for each input. Results reach `emit` a block at a time.
 pub fn Emulator.add_row<E>(edit self, row: [Sample], emit: fn([Sample]) fails E) {
   require row.size == @flow.config.inputs.size
+  require @rows == @rotations  // The stream hasn't ended.
+  claim if succeeds {
+    @rows == old @rows + 1 and @engine.rows == old @engine.rows + [row]
+  }
 
-  @rows += 1
-  @rotate(row, emit)
+  claim identical(@flow, old @flow)
+
+  @rotate(row, @rows + 1, emit)
 }
 
 // Ends the stream. The grid runs on with invalid inputs until the last row's results have left.
 pub fn Emulator.finish<E>(edit self, emit: fn([Sample]) fails E) {
+  // No row is left without its results.
+  claim if succeeds { @results.size == @rows }
+  claim @rows == old @rows and identical(@flow, old @flow)
+  claim adds_only_empty_rows(old @engine.rows, @engine.rows)
+
   if @rows == 0 { return }
   empty_row = List.filled(@flow.config.inputs.size, Sample { value: value.invalid })
-  longest_lag = @outlets.map(outlet => outlet.lag).max() else panic("a grid has an output")
-  while @rotations < @rows + longest_lag { @rotate(empty_row, emit) }
+  while @rotations < @rows + @longest_lag {
+    invariant @rows == old @rows and identical(@flow, old @flow)
+    invariant adds_only_empty_rows(old @engine.rows, @engine.rows)
+
+    @rotate(empty_row, @rows, emit)
+  }
+
   @flush(emit)
 }
 
-fn Emulator.rotate<E>(edit self, row: [Sample], emit: fn([Sample]) fails E) {
+pub spec fn adds_only_empty_rows(before: [List<Sample>], after: [List<Sample>]) -> Bool {
+  before.is_prefix_of(after) and every row in before.size..after.size {
+    every sample in after[row] { sample == Sample { value: value.invalid } }
+  }
+}
+
+// `rows` is how many the stream has had, including this one unless it's empty.
+fn Emulator.rotate<E>(edit self, row: [Sample], rows: Int, emit: fn([Sample]) fails E) {
+  proved require rows == @rows or (rows == @rows + 1 and @rows == @rotations)
+  claim if succeeds { @engine.rows == old @engine.rows + [row] and @rows == rows }
+  claim @engine.rows == old @engine.rows or @engine.rows == old @engine.rows + [row]
+  claim @rows == old @rows or @rows == rows
+  claim identical(@flow, old @flow)
+
   for phase in 0..@flow.config.period {
+    invariant keep_their_values(old @outlets, @outlets)
+
     var arrival: Tick = 0
     for i, input in @flow.config.inputs {
       if input.phase == phase { arrival = max(arrival, row[i].tick) }
     }
 
     for i, outlet in @outlets {
-      @is_due[i] = outlet.phase == phase and outlet.is_due(@rotations, @rows)
+      @is_due[i] = outlet.phase == phase and outlet.is_due(@rotations, rows)
     }
 
     tick = @timeline.run_cycle(arrival, @is_due)
     for i, edit outlet in @outlets {
+      invariant keep_their_values(old @outlets, @outlets)
+
       if @is_due[i] { outlet.ticks.push(tick) }
     }
   }
 
+  proof later_row_changes_no_result(@flow, @engine.rows, row)
   @engine.load(row)
+  @rows = rows
   @rotations += 1
   if @engine.uncomputed == @engine.block_size { @flush(emit) }
 }
 
 // Emits every row whose results have all left the grid, without waiting for a full block.
 pub fn Emulator.flush<E>(edit self, emit: fn([Sample]) fails E) {
-  @engine.run_block()
-  first_rotation = @rotations - @engine.last_block_size
-  for i, edit outlet in @outlets {
-    for offset, taken in @engine.output(i) {
-      if outlet.is_due(first_rotation + offset, @rows) { outlet.values.push(taken) }
-    }
+  claim if succeeds {
+    @results.size == (@engine.rows.size - @longest_lag).clamp(0, @rows)
   }
 
+  claim @rows == old @rows and @engine.rows == old @engine.rows and identical(@flow, old @flow)
+
+  @collect()
   complete = @outlets.map(outlet => outlet.values.size).min() else panic("a grid has an output")
   var row = List<Sample>()
-  for at in 0..complete {
-    row.clear()
-    for outlet in @outlets {
-      row.push(Sample { value: outlet.values[at], tick: outlet.ticks[at] })
+  while @emitted < complete {
+    invariant @emitted <= complete and @results.size - @emitted == old @results.size - old @emitted
+    invariant is_consistent(self)
+    invariant every at, results in @results {
+      results.size == @flow.taps.size and every output, sample in results {
+        sample.value == result_of(@flow, @engine.rows, output, at)
+      }
     }
 
-    emit(row)
+    row.clear()
+    for i, outlet in @outlets {
+      invariant row.size == i and every j in 0..i { row[j].value == @outlets[j].values[@emitted] }
+
+      row.push(Sample { value: outlet.values[@emitted], tick: outlet.ticks[@emitted] })
+    }
+
+    @emitted += 1
+    deliver(row, emit, edit @results)
   }
 
-  for edit outlet in @outlets {
+  spec before = @outlets
+  for i, edit outlet in @outlets {
+    invariant every j in i..@outlets.size { @outlets[j] == before[j] }
+    invariant every j in 0..i {
+      @outlets[j] == Outlet {
+        ..before[j],
+        values: before[j].values[complete..],
+        ticks: before[j].ticks[complete..],
+      }
+    }
+
     outlet.values.remove_range(0, complete)
     outlet.ticks.remove_range(0, complete)
   }
+
+  @emitted = 0
+}
+
+// Runs the engine, and gives each outlet the results that it took.
+fn Emulator.collect(edit self) {
+  claim @engine.uncomputed == 0 and @engine.rows == old @engine.rows
+  claim identical(self, Emulator { ..old self, engine: @engine, outlets: @outlets })
+
+  @engine.run_block()
+  first_rotation = @rotations - @engine.last_block_size
+  spec first_row = @results.size - @emitted
+  for i, edit outlet in @outlets {
+    invariant every j in i..@outlets.size { @outlets[j] == (old @outlets)[j] }
+    invariant every j in 0..i {
+      @outlets[j] == Outlet { ..(old @outlets)[j], values: @outlets[j].values }
+    }
+
+    invariant every j in 0..i {
+      has_values(@flow, @engine.rows, j, @outlets[j], first_row, @rotations, @rows)
+    }
+
+    for offset, taken in @engine.output(i) {
+      invariant outlet == Outlet { ..(old @outlets)[i], values: outlet.values }
+      invariant has_values(
+        @flow,
+        @engine.rows,
+        i,
+        outlet,
+        first_row,
+        first_rotation + offset,
+        @rows,
+      )
+
+      proof tap_reads_the_result(@flow, @engine.rows, i, first_rotation + offset)
+      if outlet.is_due(first_rotation + offset, @rows) { outlet.values.push(taken) }
+    }
+  }
+}
+
+// Claims about `results` are about what `emit` gets, so this has to be its only caller.
+fn deliver<E>(
+  row: [Sample],
+  emit: fn([Sample]) fails E,
+  edit results: ProofOnly<List<List<Sample>>>,
+) {
+  results = proof_only(results + [row])
+  emit(row)
 }

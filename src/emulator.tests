@@ -53,6 +53,24 @@ test "an empty stream runs no cycles" {
   expect emulator.run([]) == [] and emulator.timeline.now == 0
 }
 
+type Refused {}
+
+test "a row isn't emitted again after `emit` has failed" {
+  var emulator = start(), rows = List<Text>()
+  for number in 1..=3 {
+    emulator.add_row([Sample { value: Value(number) }], _ => {})
+  }
+
+  refused = each(1..=3)
+  expect emulator.finish(row => {
+    rows.push(describe(row))
+    if rows.size == refused { fail Refused {} }
+  }) fails Refused {}
+
+  emulator.finish(row => rows.push(describe(row)))
+  expect rows == ["2@1 3@3", "4@2 5@4", "6@3 7@5"]
+}
+
 test "results don't pile up" {
   var emulator = start(read_every: 1000)
   for _ in 0..1000 {

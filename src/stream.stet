@@ -24,6 +24,8 @@ fn Printer.flush(edit self) {
 
 // A bad line ends the stream, so the rows before it still get their results.
 pub fn run(edit emulator: Emulator, take input: io.Reader, with_ticks: Bool) {
+  claim if succeeds or fails BadLine(_) { emulator.results.size == emulator.rows }
+
   var printer = Printer { with_ticks }, bad_line: BadLine? = none
   {
     feed(edit emulator, input, edit printer) catch BadLine(e) { bad_line = e }
