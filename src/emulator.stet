@@ -2,12 +2,13 @@
 //
 // A row enters in each rotation. The engine says what each output gets, and the timeline says when.
 
-part proofs/emulator
+part proofs/emulator, proofs/pauses
 
+import ./config { Port }
 import ./dataflow { Dataflow, Tap }
 import ./engine { Engine }
 import ./machine { Sample }
-import ./timing { Count, OutOfTicks, Tick, Timeline }
+import ./timing { Count, OutOfTicks, Queue, Tick, Timeline }
 import ./value { Value }
 
 // An output, with the results that are waiting for the rest of their rows.
@@ -42,7 +43,18 @@ pub type Emulator {
       sample.value == result_of(@flow, @engine.rows, output, row)
     }
   }
+  // Each result leaves in the cycle that's its output's delay after its row began.
+  claim every row, results in @results {
+    every output, sample in results { has_left(@flow, @timeline, output, row, sample.tick) }
+  }
+  // The grid waits for exactly the ports that are due in a cycle, and no longer than it has to.
+  claim every cycle in 0..@engine.rows.size * @flow.config.period {
+    ran_at_first_chance(@flow, @engine.rows, @rows, @timeline, cycle)
+  }
   claim is_consistent(self)
+  claim every method {
+    identical(@flow, old @flow) and have_same_settings(old @timeline.queues, @timeline.queues)
+  }
 
 // `@engine.rows` has the rows that were added, and then the empty ones that `finish` ran.
 pub spec fn result_of(flow: Dataflow, rows: [List<Sample>], output: Int, row: Int) -> Value {
@@ -58,6 +70,65 @@ pub spec fn leaving_cycle(flow: Dataflow, output: Int, row: Int) -> Int {
   row * flow.config.period + flow.taps[output].delay
 }
 
+// The row's result left the grid in this tick, and took the row's place in the output's queue.
+pub spec fn has_left(flow: Dataflow, timeline: Timeline, output: Int, row: Int, tick: Int) -> Bool {
+  0 <= output < min(flow.taps.size, timeline.queues.size)
+    and timeline.ticks.get(leaving_cycle(flow, output, row)) is some(ran_at)
+    and ran_at == tick
+    and timeline.queues[output].push_ticks.get(row) == ran_at
+}
+
+pub spec fn ran_at_first_chance(
+  flow: Dataflow,
+  stream: [List<Sample>],
+  rows: Int,
+  timeline: Timeline,
+  cycle: Int,
+) -> Bool {
+  opaque
+
+  tick = timeline.ticks.get(cycle) else return false
+  earliest = timing.tick_after(timeline.ticks, cycle)
+  tick >= earliest
+    and ports_are_ready(flow, stream, rows, timeline.queues, cycle, tick)
+    and (tick == earliest
+      or not ports_are_ready(flow, stream, rows, timeline.queues, cycle, tick - 1))
+}
+
+// Each sample that enters in the cycle has arrived, and each result that leaves in it has room.
+spec fn ports_are_ready(
+  flow: Dataflow,
+  stream: [List<Sample>],
+  rows: Int,
+  queues: [Queue],
+  cycle: Int,
+  tick: Int,
+) -> Bool {
+  period = flow.config.period
+  (every input, port in flow.config.inputs {
+    if port.phase == cycle % period {
+      machine.sample_at(stream, cycle / period, input).tick <= tick
+    }
+  })
+    and every output in 0..min(flow.taps.size, queues.size) {
+      if row_leaving(flow, output, cycle) is some(row) and row < rows {
+        queues[output].has_room(row, tick)
+      }
+    }
+}
+
+// The row whose result would leave by the output in this cycle, if the stream were long enough.
+spec fn row_leaving(flow: Dataflow, output: Int, cycle: Int) -> Int? {
+  require 0 <= output < flow.taps.size
+
+  since_first = cycle - flow.taps[output].delay
+  if since_first >= 0 and since_first % flow.config.period == 0 {
+    since_first / flow.config.period
+  } else {
+    none
+  }
+}
+
 // `block_size` affects only speed and memory.
 pub fn Emulator.new(
   take flow: Dataflow,
@@ -66,6 +137,9 @@ pub fn Emulator.new(
   block_size: Size = 256,
 ) -> Emulator {
   claim identical(result.flow, flow) and result.rows == 0 and result.engine.rows.is_empty()
+  claim every queue in result.timeline.queues {
+    queue.depth == queue_depth and queue.read_every == read_every
+  }
 
   period = flow.config.period
   outlets = flow.taps.map(tap => Outlet { phase: tap.delay % period, lag: tap.delay / period })
@@ -87,8 +161,6 @@ pub fn Emulator.add_row<E>(edit self, row: [Sample], emit: fn([Sample]) fails E)
     @rows == old @rows + 1 and @engine.rows == old @engine.rows + [row]
   }
 
-  claim identical(@flow, old @flow)
-
   @rotate(row, @rows + 1, emit)
 }
 
@@ -96,13 +168,14 @@ pub fn Emulator.add_row<E>(edit self, row: [Sample], emit: fn([Sample]) fails E)
 pub fn Emulator.finish<E>(edit self, emit: fn([Sample]) fails E) {
   // No row is left without its results.
   claim if succeeds { @results.size == @rows }
-  claim @rows == old @rows and identical(@flow, old @flow)
+  claim @rows == old @rows
   claim adds_only_empty_rows(old @engine.rows, @engine.rows)
 
   if @rows == 0 { return }
   empty_row = List.filled(@flow.config.inputs.size, Sample { value: value.invalid })
   while @rotations < @rows + @longest_lag {
     invariant @rows == old @rows and identical(@flow, old @flow)
+    invariant have_same_settings(old @timeline.queues, @timeline.queues)
     invariant adds_only_empty_rows(old @engine.rows, @engine.rows)
 
     @rotate(empty_row, @rows, emit)
@@ -119,37 +192,102 @@ pub spec fn adds_only_empty_rows(before: [List<Sample>], after: [List<Sample>]) 
 
 // `rows` is how many the stream has had, including this one unless it's empty.
 fn Emulator.rotate<E>(edit self, row: [Sample], rows: Int, emit: fn([Sample]) fails E) {
+  require @timeline.cycles == @rotations * @flow.config.period  // The clock hasn't run out.
+  proved require row.size == @flow.config.inputs.size
   proved require rows == @rows or (rows == @rows + 1 and @rows == @rotations)
   claim if succeeds { @engine.rows == old @engine.rows + [row] and @rows == rows }
   claim @engine.rows == old @engine.rows or @engine.rows == old @engine.rows + [row]
   claim @rows == old @rows or @rows == rows
-  claim identical(@flow, old @flow)
 
+  spec stream = @engine.rows + [row]
+  spec first_row = @results.size - @emitted
   for phase in 0..@flow.config.period {
     invariant keep_their_values(old @outlets, @outlets)
-
-    var arrival: Tick = 0
-    for i, input in @flow.config.inputs {
-      if input.phase == phase { arrival = max(arrival, row[i].tick) }
+    invariant have_same_settings(old @timeline.queues, @timeline.queues)
+    invariant is_later(old @timeline, @timeline)
+    invariant have_ticks(@flow, @timeline, @outlets, first_row)
+    invariant is_at_phase(@flow, @timeline, @outlets, @rotations, phase, rows)
+    invariant every cycle in old @timeline.cycles..@timeline.cycles {
+      ran_at_first_chance(@flow, stream, rows, @timeline, cycle)
     }
 
+    proof past_is_kept(
+      @flow,
+      old @timeline,
+      @timeline,
+      @engine.rows,
+      @rows,
+      @rotations * @flow.config.period,
+    )
+    arrival = last_arrival(@flow.config.inputs, row, phase)
     for i, outlet in @outlets {
+      invariant every j in 0..i {
+        @is_due[j] == is_leaving(@outlets[j], @rotations, phase, rows)
+      }
+
       @is_due[i] = outlet.phase == phase and outlet.is_due(@rotations, rows)
     }
 
+    spec timeline = @timeline
+    spec outlets = @outlets
     tick = @timeline.run_cycle(arrival, @is_due)
     for i, edit outlet in @outlets {
-      invariant keep_their_values(old @outlets, @outlets)
+      invariant every j in i..@outlets.size { @outlets[j] == outlets[j] }
+      invariant every j in 0..i { is_stamped(outlets[j], @outlets[j], @is_due[j], tick) }
 
       if @is_due[i] { outlet.ticks.push(tick) }
     }
+
+    spec cycle = Cycle {
+      flow: @flow,
+      rotation: @rotations,
+      phase,
+      rows,
+      is_due: @is_due,
+      tick,
+      before: timeline,
+      after: @timeline,
+    }
+
+    proof waits_for_its_ports(cycle, outlets, @longest_lag, @engine.rows, row, arrival)
+    proof results_leave_on_time(cycle, outlets, @outlets, @longest_lag, first_row)
+    proof cycle_is_later(cycle, old @timeline)
+    prove every past in old @timeline.cycles..timeline.cycles {
+      ran_at_first_chance(@flow, stream, rows, @timeline, past)
+    } by {
+      cycle_stays_on_time(@flow, timeline, @timeline, stream, rows, past)
+    }
   }
 
+  proof past_is_kept(
+    @flow,
+    old @timeline,
+    @timeline,
+    @engine.rows,
+    @rows,
+    @rotations * @flow.config.period,
+  )
+  proof later_row_changes_no_cycle(@flow, @timeline, @engine.rows, row, @rows, rows)
   proof later_row_changes_no_result(@flow, @engine.rows, row)
   @engine.load(row)
   @rows = rows
   @rotations += 1
   if @engine.uncomputed == @engine.block_size { @flush(emit) }
+}
+
+// When the last of the samples that enter in this phase arrives.
+fn last_arrival(inputs: [Port], row: [Sample], phase: Size) -> Tick {
+  require row.size == inputs.size
+  claim is_last_arrival(inputs, row, phase, result)
+
+  var arrival: Tick = 0
+  for i, input in inputs {
+    invariant is_last_arrival(inputs[..i], row[..i], phase, arrival)
+
+    if input.phase == phase { arrival = max(arrival, row[i].tick) }
+  }
+
+  arrival
 }
 
 // Emits every row whose results have all left the grid, without waiting for a full block.
@@ -158,7 +296,9 @@ pub fn Emulator.flush<E>(edit self, emit: fn([Sample]) fails E) {
     @results.size == (@engine.rows.size - @longest_lag).clamp(0, @rows)
   }
 
-  claim @rows == old @rows and @engine.rows == old @engine.rows and identical(@flow, old @flow)
+  claim @rows == old @rows
+    and @engine.rows == old @engine.rows
+    and identical(@timeline, old @timeline)
 
   @collect()
   complete = @outlets.map(outlet => outlet.values.size).min() else panic("a grid has an output")
@@ -167,6 +307,10 @@ pub fn Emulator.flush<E>(edit self, emit: fn([Sample]) fails E) {
     invariant @emitted <= complete and @results.size - @emitted == old @results.size - old @emitted
     invariant is_consistent(self)
     invariant every at, results in @results {
+      every output, sample in results { has_left(@flow, @timeline, output, at, sample.tick) }
+    }
+
+    invariant every at, results in @results {
       results.size == @flow.taps.size and every output, sample in results {
         sample.value == result_of(@flow, @engine.rows, output, at)
       }
@@ -174,7 +318,9 @@ pub fn Emulator.flush<E>(edit self, emit: fn([Sample]) fails E) {
 
     row.clear()
     for i, outlet in @outlets {
-      invariant row.size == i and every j in 0..i { row[j].value == @outlets[j].values[@emitted] }
+      invariant row.size == i and every j in 0..i {
+        row[j].value == @outlets[j].values[@emitted] and row[j].tick == @outlets[j].ticks[@emitted]
+      }
 
       row.push(Sample { value: outlet.values[@emitted], tick: outlet.ticks[@emitted] })
     }

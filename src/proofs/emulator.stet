@@ -12,6 +12,18 @@ spec fn is_consistent(emulator: Emulator) -> Bool {
     and 0 <= emulator.rows <= emulator.rotations
     and emulator.rotations == engine.rows.size
     and first_row >= 0
+    and emulator.is_due.size == emulator.outlets.size
+    and have_ticks(flow, emulator.timeline, emulator.outlets, first_row)
+    and emulator.timeline.cycles >= emulator.rotations * flow.config.period
+    and (emulator.timeline.cycles > emulator.rotations * flow.config.period
+      or is_at_phase(
+        flow,
+        emulator.timeline,
+        emulator.outlets,
+        emulator.rotations,
+        0,
+        emulator.rows,
+      ))
     and are_outlets_of(flow, emulator.outlets, emulator.longest_lag)
     and every output, outlet in emulator.outlets {
       emulator.emitted <= outlet.values.size
