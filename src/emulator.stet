@@ -129,6 +129,37 @@ spec fn row_leaving(flow: Dataflow, output: Int, cycle: Int) -> Int? {
   }
 }
 
+// Two runs of a grid on the same numbers give the same results, however they're paused or flushed.
+pub proof fn pauses_change_no_result(a: Emulator, b: Emulator, row: Int, output: Int) {
+  require identical(a.flow, b.flow)
+  require every at in 0..max(a.engine.rows.size, b.engine.rows.size) {
+    every input in 0..a.flow.config.inputs.size {
+      machine.sample_at(a.engine.rows, at, input).value
+        == machine.sample_at(b.engine.rows, at, input).value
+    }
+  }
+
+  require 0 <= row < min(a.results.size, b.results.size), 0 <= output < a.flow.taps.size
+  claim a.results[row][output].value == b.results[row][output].value
+
+  cell = machine.beside(a.flow.config, a.flow.config.outputs[output])
+  machine.nothing_outruns_the_clock(
+    a.flow.config,
+    a.engine.rows,
+    b.engine.rows,
+    cell,
+    leaving_cycle(a.flow, output, row),
+  )
+}
+
+// A result is never early, and is late by no more than the grid has paused.
+pub proof fn only_pauses_add_to_the_delay(run: Emulator, row: Int, output: Int) {
+  require 0 <= row < run.results.size, 0 <= output < run.flow.taps.size
+  claim 0
+    <= run.results[row][output].tick - (row * run.flow.config.period + run.flow.taps[output].delay)
+    <= run.timeline.input_pauses + run.timeline.output_pauses
+}
+
 // `block_size` affects only speed and memory.
 pub fn Emulator.new(
   take flow: Dataflow,

@@ -187,3 +187,17 @@ test "pauses change no result, and without them each leaves after its fixed dela
       == List.filled_by(late.size, row => row * machine.period + tap.delay)
   }
 }
+
+test "a row's results don't depend on the rows after it" (seed: u64, temper: Temper) {
+  var rng = random.new(seed)
+  machine = any_machine(edit rng, longest_side: 8, temper: temper)
+  flow = Dataflow(config.parse(config_text(machine)))
+  stream = any_stream(edit rng, machine, 40, temper)
+  length = rng.below(40)
+
+  whole = Emulator(flow, 1, 1).outcome(stream, edit rng)
+  cut_off = Emulator(flow, 1, 1).outcome(stream[..length], edit rng)
+  for i, results in cut_off.results {
+    expect results.map(item => item.number) == whole.results[i][..length].map(item => item.number)
+  }
+}
