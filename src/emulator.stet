@@ -160,6 +160,13 @@ pub proof fn only_pauses_add_to_the_delay(run: Emulator, row: Int, output: Int) 
     <= run.timeline.input_pauses + run.timeline.output_pauses
 }
 
+// The results that are waiting are limited by the grid and the block, and not by the stream.
+pub spec fn Emulator.holds_little(self) -> Bool {
+  every outlet in @outlets {
+    outlet.values.size <= @longest_lag and outlet.ticks.size <= @longest_lag + @engine.uncomputed
+  }
+}
+
 // `block_size` affects only speed and memory.
 pub fn Emulator.new(
   take flow: Dataflow,
@@ -168,6 +175,7 @@ pub fn Emulator.new(
   block_size: Size = 256,
 ) -> Emulator {
   claim identical(result.flow, flow) and result.rows == 0 and result.engine.rows.is_empty()
+  claim result.holds_little()
   claim every queue in result.timeline.queues {
     queue.depth == queue_depth and queue.read_every == read_every
   }
@@ -191,6 +199,8 @@ pub fn Emulator.add_row<E>(edit self, row: [Sample], emit: fn([Sample]) fails E)
   claim if succeeds {
     @rows == old @rows + 1 and @engine.rows == old @engine.rows + [row]
   }
+
+  claim if succeeds and old @holds_little() { @holds_little() }
 
   @rotate(row, @rows + 1, emit)
 }
@@ -229,6 +239,7 @@ fn Emulator.rotate<E>(edit self, row: [Sample], rows: Int, emit: fn([Sample]) fa
   claim if succeeds { @engine.rows == old @engine.rows + [row] and @rows == rows }
   claim @engine.rows == old @engine.rows or @engine.rows == old @engine.rows + [row]
   claim @rows == old @rows or @rows == rows
+  claim if succeeds and old @holds_little() { @holds_little() }
 
   spec stream = @engine.rows + [row]
   spec first_row = @results.size - @emitted
@@ -325,6 +336,10 @@ fn last_arrival(inputs: [Port], row: [Sample], phase: Size) -> Tick {
 pub fn Emulator.flush<E>(edit self, emit: fn([Sample]) fails E) {
   claim if succeeds {
     @results.size == (@engine.rows.size - @longest_lag).clamp(0, @rows)
+  }
+
+  claim if succeeds and @timeline.cycles == @engine.rows.size * @flow.config.period {
+    @holds_little()
   }
 
   claim @rows == old @rows
