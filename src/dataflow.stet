@@ -52,8 +52,6 @@ pub fn Dataflow.new(take config: Config) -> Dataflow {
     invariant every node in nodes { is_wired(config, node) }
 
     for phase in 0..config.period {
-      invariant every node in nodes { is_wired(config, node) }
-
       slot = Slot { cell: position, phase }
       indexes[slot] = nodes.size
       nodes.push(wire(config, slot, cell.word_at(phase)))
@@ -155,13 +153,7 @@ fn rank(groups: [Group]) -> Map<Slot, Rank> {
 
   var ranks = Map<Slot, Rank>()
   for group, members in groups {
-    invariant every slot, rank in ranks { is_at(groups, rank, slot) }
-
-    for index, node in members.nodes {
-      invariant every slot, rank in ranks { is_at(groups, rank, slot) }
-
-      ranks[node.slot] = Rank { group, index }
-    }
+    for index, node in members.nodes { ranks[node.slot] = Rank { group, index } }
   }
 
   ranks

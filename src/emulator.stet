@@ -214,13 +214,7 @@ pub fn Emulator.finish<E>(edit self, emit: fn([Sample]) fails E) {
 
   if @rows == 0 { return }
   empty_row = List.filled(@flow.config.inputs.size, Sample { value: value.invalid })
-  while @rotations < @rows + @longest_lag {
-    invariant @rows == old @rows and identical(@flow, old @flow)
-    invariant have_same_settings(old @timeline.queues, @timeline.queues)
-    invariant adds_only_empty_rows(old @engine.rows, @engine.rows)
-
-    @rotate(empty_row, @rows, emit)
-  }
+  while @rotations < @rows + @longest_lag { @rotate(empty_row, @rows, emit) }
 
   @flush(emit)
 }
@@ -244,9 +238,6 @@ fn Emulator.rotate<E>(edit self, row: [Sample], rows: Int, emit: fn([Sample]) fa
   spec stream = @engine.rows + [row]
   spec first_row = @results.size - @emitted
   for phase in 0..@flow.config.period {
-    invariant keep_their_values(old @outlets, @outlets)
-    invariant have_same_settings(old @timeline.queues, @timeline.queues)
-    invariant is_later(old @timeline, @timeline)
     invariant have_ticks(@flow, @timeline, @outlets, first_row)
     invariant is_at_phase(@flow, @timeline, @outlets, @rotations, phase, rows)
     invariant every cycle in old @timeline.cycles..@timeline.cycles {
@@ -263,10 +254,6 @@ fn Emulator.rotate<E>(edit self, row: [Sample], rows: Int, emit: fn([Sample]) fa
     )
     arrival = last_arrival(@flow.config.inputs, row, phase)
     for i, outlet in @outlets {
-      invariant every j in 0..i {
-        @is_due[j] == is_leaving(@outlets[j], @rotations, phase, rows)
-      }
-
       @is_due[i] = outlet.phase == phase and outlet.is_due(@rotations, rows)
     }
 
@@ -274,9 +261,6 @@ fn Emulator.rotate<E>(edit self, row: [Sample], rows: Int, emit: fn([Sample]) fa
     spec outlets = @outlets
     tick = @timeline.run_cycle(arrival, @is_due)
     for i, edit outlet in @outlets {
-      invariant every j in i..@outlets.size { @outlets[j] == outlets[j] }
-      invariant every j in 0..i { is_stamped(outlets[j], @outlets[j], @is_due[j], tick) }
-
       if @is_due[i] { outlet.ticks.push(tick) }
     }
 
@@ -301,14 +285,6 @@ fn Emulator.rotate<E>(edit self, row: [Sample], rows: Int, emit: fn([Sample]) fa
     }
   }
 
-  proof past_is_kept(
-    @flow,
-    old @timeline,
-    @timeline,
-    @engine.rows,
-    @rows,
-    @rotations * @flow.config.period,
-  )
   proof later_row_changes_no_cycle(@flow, @timeline, @engine.rows, row, @rows, rows)
   proof later_row_changes_no_result(@flow, @engine.rows, row)
   @engine.load(row)
@@ -324,8 +300,6 @@ fn last_arrival(inputs: [Port], row: [Sample], phase: Size) -> Tick {
 
   var arrival: Tick = 0
   for i, input in inputs {
-    invariant is_last_arrival(inputs[..i], row[..i], phase, arrival)
-
     if input.phase == phase { arrival = max(arrival, row[i].tick) }
   }
 
@@ -353,10 +327,6 @@ pub fn Emulator.flush<E>(edit self, emit: fn([Sample]) fails E) {
     invariant @emitted <= complete and @results.size - @emitted == old @results.size - old @emitted
     invariant is_consistent(self)
     invariant every at, results in @results {
-      every output, sample in results { has_left(@flow, @timeline, output, at, sample.tick) }
-    }
-
-    invariant every at, results in @results {
       results.size == @flow.taps.size and every output, sample in results {
         sample.value == result_of(@flow, @engine.rows, output, at)
       }
@@ -377,7 +347,6 @@ pub fn Emulator.flush<E>(edit self, emit: fn([Sample]) fails E) {
 
   spec before = @outlets
   for i, edit outlet in @outlets {
-    invariant every j in i..@outlets.size { @outlets[j] == before[j] }
     invariant every j in 0..i {
       @outlets[j] == Outlet {
         ..before[j],

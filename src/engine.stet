@@ -199,7 +199,6 @@ pub fn Engine.run_block(edit self) {
     )
   }
 
-  proof block_ends(block, @memory)
   @last_block_size = @uncomputed
   @uncomputed = 0
 }
@@ -233,20 +232,17 @@ inline fn run_stage(
     take_turns(edit stage.steps, edit memory, rotations, block, group)
   } else {
     spec start = Progress { group, carried: stage.steps.size, goal: rotations }
-    proof pass_begins(block, memory, Progress { group, carried: stage.steps.size }, rotations)
     for index, edit step in stage.steps {
       invariant are_steps_of(block.flow.config, block.lanes, block.flow.groups[group], stage.steps)
+
+      // The steps before this one have filled their lanes.
       invariant has_reached(block, memory, Progress { ..start, index })
 
       spec before = memory
       sweep(edit step, memory[..step.lane], edit memory[step.lane..step.lane + rotations])
       proof step_is_right(block, before, memory, Progress { ..start, index }, step)
     }
-
-    proof pass_ends(block, memory, Progress { ..start, index: stage.steps.size })
   }
-
-  proof stage_ends(block, memory, group)
 }
 
 fn take_turns(
@@ -264,18 +260,9 @@ fn take_turns(
   claim has_reached(block, memory, Progress { group, carried: steps.size, done: rotations })
 
   for rotation in 0..rotations {
-    invariant are_steps_of(block.flow.config, block.lanes, block.flow.groups[group], steps)
-    invariant has_reached(block, memory, Progress { group, carried: steps.size, done: rotation })
-
     spec start = Progress { group, carried: steps.size, done: rotation, goal: rotation + 1 }
-    proof pass_begins(
-      block,
-      memory,
-      Progress { group, carried: steps.size, done: rotation },
-      rotation + 1,
-    )
     for index, edit step in steps {
-      invariant are_steps_of(block.flow.config, block.lanes, block.flow.groups[group], steps)
+      // The steps before this one are a rotation ahead of the rest.
       invariant has_reached(block, memory, Progress { ..start, index })
 
       spec before = memory
@@ -286,8 +273,6 @@ fn take_turns(
         specialize(step.operation, operation => step.tally.apply(operation, a, b, c))
       proof step_is_right(block, before, memory, Progress { ..start, index }, step)
     }
-
-    proof pass_ends(block, memory, Progress { ..start, index: steps.size })
   }
 }
 

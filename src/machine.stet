@@ -132,7 +132,5 @@ pub proof fn nothing_outruns_the_clock(
     } by {
       nothing_outruns_the_clock(config, a, b, toward(config, at, source), cycle - 1)
     }
-
-    prove toward(config, at, :own) == at
   }
 }

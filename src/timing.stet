@@ -137,6 +137,8 @@ pub fn Timeline.run_cycle(edit self, arrival: Tick, is_due: [Bool]) -> Tick {
     }
 
     invariant runs_at >= has_inputs_at
+
+    // Any wait beyond the inputs is for a queue that was still full in the tick before.
     invariant runs_at == has_inputs_at or any j in 0..i {
       is_due[j] and not @queues[j].has_room(@queues[j].push_ticks.size, runs_at - 1)
     }
@@ -147,9 +149,6 @@ pub fn Timeline.run_cycle(edit self, arrival: Tick, is_due: [Bool]) -> Tick {
   if runs_at >= max_tick { fail OutOfTicks {} }
   for i, edit queue in @queues {
     invariant every j in i..@queues.size { identical(@queues[j], (old @queues)[j]) }
-    invariant every j in 0..i {
-      is_after_cycle((old @queues)[j], @queues[j], is_due[j], runs_at)
-    }
 
     if is_due[i] { queue.push(runs_at) }
   }

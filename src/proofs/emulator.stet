@@ -63,14 +63,6 @@ spec fn has_values(
     }
 }
 
-spec fn keep_their_values(before: [Outlet], after: [Outlet]) -> Bool {
-  after.size == before.size and every i, outlet in after {
-    outlet.phase == before[i].phase
-      and outlet.lag == before[i].lag
-      and outlet.values == before[i].values
-  }
-}
-
 spec fn lag_of(flow: Dataflow, output: Int) -> Int {
   require 0 <= output < flow.taps.size
 

@@ -185,8 +185,6 @@ proof fn starts_between_blocks(block: Block, memory: [Value]) {
   } by {
     if operand is :computed(slot) and block.flow.ranks.has(slot) {
       ranked_slot_is_wired(block.flow, slot)
-      prove dataflow.value_of(block.flow.config, block.rows, operand, -1)
-        == first_value(block.flow.config, operand)
     }
   }
 }
@@ -194,9 +192,6 @@ proof fn starts_between_blocks(block: Block, memory: [Value]) {
 proof fn ranked_slot_is_wired(flow: Dataflow, slot: dataflow.Slot) {
   require flow.ranks.has(slot)
   claim flow.config.cells.has(slot.cell) and slot.phase < flow.config.period
-
-  rank = flow.ranks[slot]
-  prove dataflow.is_wired(flow.config, flow.groups[rank.group].nodes[rank.index])
 }
 
 // The row's first `count` samples are in their lanes, and nothing else has changed.
@@ -233,7 +228,6 @@ proof fn loading_adds_a_row(block: Block, before: [Value], memory: [Value], row:
   prove every operand, _ in block.lanes {
     is_lane_at(next, memory, Progress { group: 0 }, operand)
   } by {
-    prove is_lane_at(block, before, Progress { group: 0 }, operand)
     if operand is :computed(slot) and block.flow.ranks.has(slot) {
       ranked_slot_is_wired(block.flow, slot)
       prove every rotation in -1..block.rows.size {
@@ -247,29 +241,6 @@ proof fn loading_adds_a_row(block: Block, before: [Value], memory: [Value], row:
 }
 
 // ## Running a block
-
-proof fn other_lane_is_kept(
-  block: Block,
-  before: [Value],
-  after: [Value],
-  progress: Progress,
-  written: Operand,
-  other: Operand,
-) {
-  require is_sound(block), progress.done <= block.size, progress.goal <= block.size
-  require block.lanes.has(written), block.lanes.has(other), other != written
-  require differs_only_in(
-    before,
-    after,
-    block.lanes[written] - 1,
-    block.lanes[written] + block.size,
-  )
-  require is_lane_at(block, before, progress, other)
-  claim is_lane_at(block, after, progress, other)
-
-  lane = block.lanes[other]
-  prove every at in lane - 1..lane + block.size { after.get(at) == before.get(at) }
-}
 
 proof fn carry_is_right(
   block: Block,
@@ -287,16 +258,6 @@ proof fn carry_is_right(
   require differs_only_in(before, after, step.lane - 1, step.lane)
   require after.get(step.lane - 1) == before.get(step.lane - 1 + block.last_rotations)
   claim has_reached(block, after, Progress { group, carried: index + 1 })
-
-  written = Operand.computed(block.flow.groups[group].nodes[index].slot)
-  prove every operand, _ in block.lanes {
-    is_lane_at(block, after, Progress { group, carried: index + 1 }, operand)
-  } by {
-    prove is_lane_at(block, before, Progress { group, carried: index }, operand)
-    if operand != written {
-      other_lane_is_kept(block, before, after, Progress { group, carried: index }, written, operand)
-    }
-  }
 }
 
 // The step's items from `done` up to `goal` are worked out from memory as it was.
@@ -341,18 +302,6 @@ proof fn operand_is_right(
     node_at(block, progress).operands[which],
     block.first + offset,
   )
-
-  operand = node_at(block, progress).operands[which]
-  prove is_lane_at(block, memory, progress, operand)
-  prove dataflow.is_wired(block.flow.config, node_at(block, progress))
-  prove if operand is :input(input) { input < block.flow.config.inputs.size }
-  prove dataflow.is_ready(
-    block.flow.config,
-    block.flow.ranks,
-    operand,
-    dataflow.Rank { group: progress.group, index: progress.index },
-    block.flow.groups[progress.group].has_feedback,
-  )
 }
 
 spec fn node_at(block: Block, progress: Progress) -> Node {
@@ -389,51 +338,4 @@ proof fn step_is_right(
       block.first + at - step.lane,
     )
   }
-
-  prove every operand, _ in block.lanes {
-    is_lane_at(block, after, Progress { ..progress, index: progress.index + 1 }, operand)
-  } by {
-    prove is_lane_at(block, before, progress, operand)
-    if operand != written {
-      other_lane_is_kept(block, before, after, progress, written, operand)
-    }
-  }
-}
-
-proof fn pass_begins(block: Block, memory: [Value], progress: Progress, goal: Int) {
-  require has_reached(block, memory, progress), progress.index == 0
-  claim has_reached(block, memory, Progress { ..progress, goal })
-}
-
-proof fn pass_ends(block: Block, memory: [Value], progress: Progress) {
-  require has_reached(block, memory, progress), progress.index == progress.carried
-  claim has_reached(block, memory, Progress {
-    group: progress.group,
-    carried: progress.carried,
-    done: progress.goal,
-  })
-}
-
-proof fn stage_ends(block: Block, memory: [Value], group: Int) {
-  require 0 <= group < block.flow.groups.size
-  require has_reached(block, memory, Progress {
-    group,
-    carried: block.flow.groups[group].nodes.size,
-    done: block.rotations,
-  })
-
-  claim is_at_stage(block, memory, group + 1)
-}
-
-proof fn block_ends(block: Block, memory: [Value]) {
-  require is_at_stage(block, memory, block.flow.groups.size)
-  claim is_between_blocks(
-    Block {
-      ..block,
-      first: block.first + block.rotations,
-      rotations: 0,
-      last_rotations: block.rotations,
-    },
-    memory,
-  )
 }

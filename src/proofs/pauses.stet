@@ -135,9 +135,6 @@ proof fn waits_for_its_ports(
   )
 
   ready_as_timed(cycle, outlets, longest_lag, earlier, row, arrival, cycle.tick)
-  if cycle.tick > 0 {
-    ready_as_timed(cycle, outlets, longest_lag, earlier, row, arrival, cycle.tick - 1)
-  }
 }
 
 proof fn ready_as_timed(
@@ -164,12 +161,6 @@ proof fn ready_as_timed(
   ) == timing.can_run(tick, arrival, cycle.before.queues, cycle.is_due)
 
   number = cycle.before.cycles
-  prove number % cycle.flow.config.period == cycle.phase
-    and number / cycle.flow.config.period == cycle.rotation
-  prove every i, sample in row {
-    machine.sample_at(earlier + [row], cycle.rotation, i) == sample
-  }
-
   prove every i, queue in cycle.before.queues {
     if row_leaving(cycle.flow, i, number) is some(leaving) and leaving < cycle.rows {
       cycle.is_due[i]
@@ -230,10 +221,6 @@ proof fn past_is_kept(
   require is_later(before, after)
   require every cycle in 0..cycles { ran_at_first_chance(flow, stream, rows, before, cycle) }
   claim every cycle in 0..cycles { ran_at_first_chance(flow, stream, rows, after, cycle) }
-
-  prove every cycle in 0..cycles { ran_at_first_chance(flow, stream, rows, after, cycle) } by {
-    cycle_stays_on_time(flow, before, after, stream, rows, cycle)
-  }
 }
 
 proof fn later_row_changes_no_cycle(
@@ -251,16 +238,5 @@ proof fn later_row_changes_no_cycle(
 
   claim every cycle in 0..stream.size * flow.config.period {
     ran_at_first_chance(flow, stream + [row], new_rows, timeline, cycle)
-  }
-
-  prove every cycle in 0..stream.size * flow.config.period {
-    ran_at_first_chance(flow, stream + [row], new_rows, timeline, cycle)
-  } by {
-    prove cycle / flow.config.period < stream.size
-    prove every output in 0..flow.taps.size {
-      if row_leaving(flow, output, cycle) is some(leaving) { leaving < stream.size }
-    }
-
-    prove ran_at_first_chance(flow, stream, rows, timeline, cycle)
   }
 }
