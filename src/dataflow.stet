@@ -47,6 +47,8 @@ pub type Dataflow {
   }
 
 pub fn Dataflow.new(take config: Config) -> Dataflow {
+  claim if succeeds { identical(result.config, config) }
+
   var nodes = List<Node>(), indexes = Map<Slot, Size>()
   for position, cell in config.cells {
     invariant every node in nodes { is_wired(config, node) }
