@@ -84,22 +84,50 @@ In each **tick** of the emulated clock, the whole grid either runs a cycle or pa
 
 ## What's proved
 
+src/machine.stet defines the processor a cycle at a time: which word a cell runs, and which
+neighbor, port or constant each source means. The emulator computes 256 rotations at a time, and is
+proved against that definition, for every grid, stream and queue setting.
+
 - An operation's result is valid exactly when the operands that it needs are valid and the answer
   fits. A valid result is the true answer, and wouldn't change if a missing operand were supplied.
-- A cell is only ever wired to its own or a neighbor's value from the phase before, a port beside
-  it, or a constant.
 - A word means the same after it's encoded and decoded, and no two bit patterns mean the same word.
-- A cycle never runs before its samples arrive or while a queue that it writes to is full, and the
-  ticks that ran and paused add up to the clock. Finding which ports are due in a cycle is only
-  tested, and so is that a pause for output ends as soon as there's room.
+- Each row of samples gives one row of results, once and in order. Each result is the value that the
+  definition has at that output, the output's delay after the row began.
+- A value moves at most one cell in a cycle: a sample that's n cells away can't be seen in fewer
+  than n cycles.
+- Pauses change no result's value.
+- A cycle runs in the first tick in which the samples that are due in it have arrived, and the
+  outputs that are due in it have room. It waits for no other port.
+- A result leaves in the cycle that's its output's delay after its row began. Only pauses make its
+  tick any later, and the ticks that ran and paused add up to the clock.
+- Results don't pile up. Between rows, those that wait for the rest of their row are limited by the
+  longest delay and one block. Computing a block allocates no memory.
+
+The proofs begin at a parsed configuration and parsed rows, and end at the rows that are handed over
+for printing. They take each output's delay as it was found. They're about calls that succeed: that
+a sound grid is accepted, and that its run ends without a panic or an error, is only tested.
+
+## What's checked at run time
+
+A library finds the feedback loops and the delays. So when a configuration is loaded, the program
+checks what the proofs need of them: that each value is computed before it's read, and that each
+delay ends in its output's phase. It panics if not. Indexes and counters are checked as it runs.
 
 ## What's only tested
 
-The emulator computes 256 rotations at a time. That it follows the wiring, gives each row's results
-once and in order whatever the pauses, and reports the right delays and usage is tested on random
-grids against a plain version that runs tick by tick (src/model.tests). The text formats and the
-examples are tested too, and so is fixed memory, on ten million rows. Indexes and counters are
-checked at run time.
+- That a delay is the shortest route, so that no later row has a part in a result; and that an
+  output is refused only when no input reaches it.
+- Cell usage, and the report, with its split of pauses between input and output.
+- Reading configurations and lines of samples, printing results, and that a word's bits are laid out
+  as in the table above.
+- Fixed memory for the whole program. test/long_stream.py measures it on ten million rows.
+  test/fixed_memory.py does on two million each for feedback, period 16, outputs that are far apart,
+  `--ticks`, and the shallowest and deepest queues. Both need Linux's /proc.
+- The examples.
+
+Values, ticks, delays and usage are also compared with a plain version that runs tick by tick
+(src/model.tests). It shares no code with the emulator or the definition, so it checks the
+definition too. The random grids are up to 12 × 12, and run up to 600 rows in blocks of 256.
 
 ## Speed
 
