@@ -205,3 +205,17 @@ test "README.md's running total, whose inputs share a place" with scenarios {
     """
   expect_results(running_total, ["2 3", "4 5", "x 1", "1 1"], ["6", "26", "x", "x"])
 }
+
+test "a select with a constant condition gives each row the result that it chose" with scenarios {
+  // `a` crosses three cells, and `b`, which is passed over, would cross only one.
+  switch = """
+    grid 1 3
+    input a west 0
+    input b north 2
+    output chosen east 0
+    cell 0 0: pass west
+    cell 0 1: pass west
+    cell 0 2: {each("select 1 west north", "select 0 north west")}
+    """
+  expect_results(switch, ["1 10", "2 20", "3 30"], ["1", "2", "3"])
+}
