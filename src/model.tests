@@ -31,6 +31,8 @@ pub const operand_counts = [0, 1, 2, 2, 2, 3, 2, 2, 2, 1, 2, 3]
 
 fn opcode(word: Int) -> Int { word / 0x1000_0000 }
 
+fn constant(word: Int) -> Int { (word + 32_768) % 65_536 - 32_768 }
+
 // `hold` reads the cell itself.
 fn sources(word: Int) -> List<Int> {
   if word == 0 { return [5] }
@@ -64,8 +66,28 @@ fn calculate(operation: Int, operands: [Int?]) -> Int? {
   }
 }
 
+// The sources that a word can need. It finds them by trying the word without each in turn.
+fn needed_sources(word: Int) -> List<Int> {
+  codes = sources(word)
+  var needed = List<Int>()
+  for lost, code in codes {
+    for number in [0, 1] {
+      var operands = List<Int?>()
+      for other in codes {
+        operands.push(if other == 6 { constant(word) } else { number })
+      }
+
+      operands[lost] = none
+      if code != 6 and calculate(opcode(word), operands) is none { needed.push_unique(code) }
+    }
+  }
+
+  needed
+}
+
 // Spreads a dye from the inputs, and returns the cycle in which the output first sees it.
 pub fn Machine.delay(self, output: Port) -> Int? {
+  needs = @cells.map((position, cell) => (position, cell.words.map(word => needed_sources(word))))
   var dyed = Set<(Int, Int)>()
   for cycle in 0..=(@cells.size + 1) * @period {
     phase = cycle % @period
@@ -75,9 +97,8 @@ pub fn Machine.delay(self, output: Port) -> Int? {
     }
 
     var next = Set<(Int, Int)>()
-    for (row, column), cell in @cells {
-      codes = sources(cell.words[cycle % cell.words.size])
-      if codes.any(code => code != 6 and dyed.has(toward(row, column, code))) {
+    for ((row, column), by_word) in needs {
+      if by_word[cycle % by_word.size].any(code => dyed.has(toward(row, column, code))) {
         next.add((row, column))
       }
     }
@@ -93,10 +114,9 @@ fn Machine.step(self, shown: Map<(Int, Int), Int>, edit outcome: Outcome) -> Map
   var next = Map<(Int, Int), Int>()
   for (row, column), cell in @cells {
     word = cell.words[outcome.cycles % cell.words.size]
-    constant: Int? = (word + 32_768) % 65_536 - 32_768
     var operands = List<Int?>()
     for code in sources(word) {
-      operands.push(if code == 6 { constant } else { shown.get(toward(row, column, code)) })
+      operands.push(if code == 6 { constant(word) } else { shown.get(toward(row, column, code)) })
     }
 
     number = calculate(opcode(word), operands) else continue
