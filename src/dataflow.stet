@@ -189,7 +189,8 @@ fn find_taps(config: Config, nodes: [Node], indexes: Map<Slot, Size>) -> List<Ta
   start = nodes.size
   var routes = List<(Int, Int)>(), cycles = List<u32>()
   for index, node in nodes {
-    for operand in node.operands {
+    for which, operand in node.operands {
+      if node.always_passes_over(which) { continue }
       (from, length) = match operand {
         :fixed(_) => continue
         :input(_) => (start, node.slot.phase)
@@ -213,6 +214,12 @@ fn find_taps(config: Config, nodes: [Node], indexes: Map<Slot, Size>) -> List<Ta
     delay = delays[port.phase] else fail unreached(port, delays)
     Tap { source: slot_before(config, cell, port.phase), delay }
   })
+}
+
+// A `select` whose condition is a constant never uses one of its choices, so that's no route.
+fn Node.always_passes_over(self, which: Size) -> Bool {
+  :fixed(condition) = @operands[0] else return false
+  @operation == :select and condition.is_valid() and which == (if condition == 0 { 1 } else { 2 })
 }
 
 // `delays` has the delay that the output would have in each phase.

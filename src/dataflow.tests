@@ -20,7 +20,13 @@ test "a delay counts from the start of the row's rotation to the output's phase"
 }
 
 test "an output that no input reaches is refused" {
-  cell = each("", "cell 0 0: pass 1", "cell 0 0: pass north", "cell 0 0: hold; pass west")
+  cell = each(
+    "",
+    "cell 0 0: pass 1",
+    "cell 0 0: pass north",
+    "cell 0 0: hold; pass west",
+    "cell 0 0: select 1 1 west",
+  )
   expect delays([
     "grid 1 1 period 2",
     "input a west 0",
