@@ -34,6 +34,10 @@ printf '4@2\nx@3\n12@4\n' > expected
 "$PROGRAM" run double.grid in --ticks | expect_exit 0 "$PROGRAM" run double.grid --ticks
 diff expected out
 
+# Neither the results nor the report can be lost to a full disk unnoticed.
+expect_exit 2 sh -c '"$PROGRAM" run double.grid in > /dev/full'
+expect_exit 2 sh -c '"$PROGRAM" run double.grid in 2> /dev/full'
+
 expect_exit 2 "$PROGRAM" run missing
 expect_text err 'no such file or folder'
 
