@@ -31,7 +31,11 @@ fn load(file: cli.File) -> Dataflow { Dataflow(config.parse(io.read_text(file.pa
 fn run(options: Run) {
   var emulator = Emulator(load(options.config), options.queue, options.read_every)
   stream.run(edit emulator, io.reader_or_stdin(options.samples?.path()), options.ticks)
-  io.print_error(report.run(emulator))
+
+  // The report is one of the run's outputs, so it's an error to lose it.
+  if Stderr.write(report.run(emulator)) is :failed(reason) {
+    fail io.Error { path: "standard error", reason }
+  }
 }
 
 fn main() -> u8 {

@@ -115,6 +115,13 @@ test "the report gives the pauses, the delay and each cell's usage" with scenari
   })
 }
 
+test "a port's name can't send the terminal a command" with scenarios {
+  with_tool(() => {
+    write_file("sly", adder.replace("sum", "\u{1b}[2J"))
+    expect run_command("run sly in").stderr.lines()[4] == "delay   2 cycles to \u{fffd}[2J"
+  })
+}
+
 test "the command prints what the model does, when a stream ends near the end of a block" (
   seed: u64,
   temper: Temper,

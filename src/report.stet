@@ -1,5 +1,6 @@
 // What the command prints for people to read.
 
+import printf
 import unicode
 import ./config { Config }
 import ./emulator { Emulator }
@@ -19,7 +20,7 @@ pub fn words(config: Config) -> Text {
 }
 
 // A run's ticks, each output's delay, and how each cell spent its cycles.
-pub fn run(emulator: Emulator) -> Text { "{summary(emulator)}\n{cell_usage(emulator).trim_end()}" }
+pub fn run(emulator: Emulator) -> Text { "{summary(emulator)}\n{cell_usage(emulator)}" }
 
 fn summary(emulator: Emulator) -> Text {
   config = emulator.flow.config
@@ -30,7 +31,8 @@ fn summary(emulator: Emulator) -> Text {
   lines.add("ticks   {timeline.now}, of which {timeline.cycles} ran a cycle\n")
   lines.add("paused  {timeline.input_pauses} for input, {timeline.output_pauses} for output\n")
   for i, tap in emulator.flow.taps {
-    lines.add("delay   {tap.delay.with_noun("cycle", "cycles")} to {config.outputs[i].name}\n")
+    name = printf.replace_control_chars(config.outputs[i].name)
+    lines.add("delay   {tap.delay.with_noun("cycle", "cycles")} to {name}\n")
   }
 
   lines
