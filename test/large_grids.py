@@ -6,6 +6,7 @@ import subprocess
 
 SMALL, LARGE = 2_000, 64_000
 ALLOWED_SLOWDOWN = 6  # For each item. Comparing every item with every other would make it 32.
+CORNER = "input a west 0\noutput b north 0\ncell 0 0: pass west\n"
 
 
 def cpu_seconds():
@@ -29,13 +30,8 @@ def seconds_per_item(shape, size):
     return seconds / size
 
 
-def check(shape):
-    slowdown = seconds_per_item(shape, LARGE) / seconds_per_item(shape, SMALL)
-    assert slowdown < ALLOWED_SLOWDOWN, f"{shape.__name__}: {slowdown:.0f} times as slow per item"
-
-
 def repeat(line, size):
-    return "".join(line.format(n=n) + "\n" for n in range(size))
+    return "".join(line.format(n=n, next=n + 1) + "\n" for n in range(size))
 
 
 def lanes(size):
@@ -43,4 +39,31 @@ def lanes(size):
     return f"grid {size} 1\n" + repeat(lane, size)
 
 
-check(lanes)
+def inputs(size):
+    return f"grid {size} 1\n{CORNER}" + repeat("input a{n} east {n}", size)
+
+
+def outputs(size):
+    return f"grid 1 1\n{CORNER}" + repeat("output b{n} west 0", size)
+
+
+def phases(size):
+    """Each cell looks for an input in every phase, and finds one in just the first."""
+    lane = "input a{n} west {n}\noutput b{n} east {n} phase 1\ncell {n} 0: pass west"
+    return f"grid {size // 4} 1 period 4\n" + repeat(lane, size // 4)
+
+
+def chain(size):
+    return f"grid 1 {size + 1}\n{CORNER}" + repeat("cell 0 {next}: pass west", size)
+
+
+def feedback(size):
+    return f"grid 1 {size + 1}\n{CORNER}" + repeat("cell 0 {next}: max west east", size)
+
+
+slow = []
+for shape in lanes, inputs, outputs, phases, chain, feedback:
+    slowdown = seconds_per_item(shape, LARGE) / seconds_per_item(shape, SMALL)
+    if slowdown >= ALLOWED_SLOWDOWN:
+        slow.append(f"{shape.__name__} {slowdown:.0f} times")
+assert not slow, f"an item takes longer in a large grid: {', '.join(slow)}"
