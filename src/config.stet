@@ -19,6 +19,11 @@ pub data Cell { start: Value, words: List<Word> }
 // A port acts once in each rotation. It stands just outside the grid, as an edge cell's neighbor.
 pub data Port { name: Text, side: Side, index: Size, phase: Size }
 
+// Where and when an input's samples enter.
+data Entrance { side: Side, index: Int, phase: Int }
+
+fn Port.entrance(self) -> Entrance { Entrance { side: @side, index: @index, phase: @phase } }
+
 pub type Config {
   pub readonly rows: Size,
   pub readonly columns: Size,
@@ -26,6 +31,8 @@ pub type Config {
   pub readonly inputs: List<Port> = [],
   pub readonly outputs: List<Port> = [],
   pub readonly cells: Map<Position, Cell> = Map(),  // The other cells are always invalid.
+  port_names: Set<Text> = Set(),
+  input_by_entrance: Map<Entrance, Size> = Map(),
 }
   claim every position, cell in @cells {
     0 <= position.row < @rows
@@ -39,6 +46,11 @@ pub type Config {
   claim every port in @outputs { port.phase < @period }
   claim every j, later in @inputs {
     every i in 0..j { not share_a_place(@inputs[i], later) }
+  }
+
+  claim every i, port in @inputs { @input_by_entrance.get(port.entrance()) == i }
+  claim every entrance, i in @input_by_entrance {
+    i < @inputs.size and @inputs[i].entrance() == entrance
   }
 
 spec fn share_a_place(a: Port, b: Port) -> Bool {
@@ -80,6 +92,13 @@ pub fn Config.edge_cell(self, port: Port) -> Position {
   }
 }
 
+// The input that feeds a cell from one side in a phase.
+pub fn Config.find_input(self, cell: Position, side: Side, phase: Size) -> Size? {
+  index = if side is :north | :south { cell.column } else { cell.row }
+  input = try @input_by_entrance.get(Entrance { side, index, phase })
+  if @edge_cell(@inputs[input]) == cell { input } else { none }
+}
+
 pub fn parse(text: Str) -> Config {
   var parsed: Config? = none
   for index, line in text.lines() {
@@ -115,15 +134,19 @@ fn Config.add(edit self, statement: Str) {
     ["cell", ..] => @add_cell(statement)
     ["input", ..] => {
       port = @parse_port(statement)
-      if @inputs.first_where(
-        other => (other.side, other.index, other.phase) == (port.side, port.index, port.phase)
-      ) is some(other) {
-        fail Mistake { message: "input {other.name} already enters there in that phase" }
+      if @input_by_entrance.get(port.entrance()) is some(other) {
+        fail Mistake { message: "input {@inputs[other].name} already enters there in that phase" }
       }
 
+      @port_names.add(port.name)
+      @input_by_entrance[port.entrance()] = @inputs.size
       @inputs.push(port)
     }
-    ["output", ..] => @outputs.push(@parse_port(statement))
+    ["output", ..] => {
+      port = @parse_port(statement)
+      @port_names.add(port.name)
+      @outputs.push(port)
+    }
     else => fail expected("input, output or cell")
   }
 }
@@ -132,7 +155,7 @@ fn Config.parse_port(self, statement: Str) -> Port {
   (fields, phase) = split_option(statement, "phase")
   [_, name, side_name, index] =
     fields else fail expected("{fields[0]} NAME SIDE INDEX [phase PHASE]")
-  if @inputs.any(port => port.name == name) or @outputs.any(port => port.name == name) {
+  if @port_names.has(name) {
     fail Mistake { message: "there's already a port named {name}" }
   }
 

@@ -120,10 +120,7 @@ fn find_operand(config: Config, slot: Slot, source: Source, constant: i16) -> Op
 
   neighbor = slot.cell.neighbor(side)
   if config.cells.has(neighbor) { return :computed(slot_before(config, neighbor, slot.phase)) }
-  input = config.inputs.find_where(port => {
-    port.side == side and port.phase == slot.phase and config.edge_cell(port) == slot.cell
-  })
-
+  input = config.find_input(slot.cell, side, slot.phase)
   if input is some(index) { :input(index) } else { :fixed(value.invalid) }
 }
 
