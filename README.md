@@ -104,9 +104,10 @@ proved against that definition, for every grid, stream and queue setting.
 - Results don't pile up. Between rows, those that wait for the rest of their row are limited by the
   longest delay and one block. Computing a block allocates no memory.
 
-The proofs begin at a parsed configuration and parsed rows, and end at the rows that are handed over
-for printing. They take each output's delay as it was found. They're about calls that succeed: that
-a sound grid is accepted, and that its run ends without a panic or an error, is only tested.
+The proofs begin at a parsed configuration and the rows that the emulator is given, and end at the
+rows of results that it has ready for printing. They take each output's delay as it was found.
+They're about calls that succeed: that a sound grid is accepted, and that its run ends without a
+panic or an error, is only tested.
 
 ## What's checked at run time
 
@@ -119,11 +120,14 @@ delay ends in its output's phase. It panics if not. Indexes and counters are che
 - That a delay is the shortest route, so that no later row has a part in a result; and that an
   output is refused only when no input reaches it.
 - Cell usage, and the report, with its split of pauses between input and output.
-- Reading configurations and lines of samples, printing results, and that a word's bits are laid out
-  as in the table above.
+- Reading configurations and lines of samples, and that a word's bits are laid out as in the table
+  above.
+- That each line's row is given to the emulator once, and that each row of results is handed to the
+  printer once, and printed.
 - Fixed memory for the whole program. test/long_stream.py measures it on ten million rows.
   test/fixed_memory.py does on two million each for feedback, period 16, outputs that are far apart,
   `--ticks`, and the shallowest and deepest queues. Both need Linux's /proc.
+- That the time to load a grid is in step with its size (test/large_grids.py).
 - The examples.
 
 Values, ticks, delays and usage are also compared with a plain version that runs tick by tick
@@ -134,4 +138,5 @@ definition too. The random grids are up to 12 × 12, and run up to 600 rows in b
 
 On one core, examples/wave.grid runs about 14 million rows a second. A 32 × 32 grid takes about
 0.4 ns for each cycle of a cell, or 4 ns inside a feedback loop. Memory is about 1.4 KB for each
-configured cell in each phase.
+configured cell in each phase. An output also needs at least 12 bytes for each rotation that its
+results wait for the slowest output's, which adds up when there are thousands that are far apart.
