@@ -10,6 +10,11 @@ researchers.
   be repeated: a sample may say when it arrives, and options set how fast the outputs are read.
 - **Which result belongs to a row?** Here it's the first that the row can affect, so the delay is
   worked out and not declared. A route that's too long by mistake silently brings an earlier row.
+  So does a `select` whose condition comes from a cell or an input, and picks the longer of two
+  routes: the results come rows late, and the last ones never do. A configuration could instead
+  declare each delay, or be refused when routes of different lengths meet without its saying so.
+- **Which inputs are "required"?** Here it's every declared one, so the grid waits for a late sample
+  even if no cell reads it, or a `select` passes it over. It could wait only for those it needs.
 - **How many is "a few" words?** Here a cell has up to 16.
 
 ## Rules that must always hold
@@ -27,7 +32,6 @@ researchers.
 - An unconfigured cell reads as invalid, and so does an edge with no input in that phase.
 - A grid needs an input and an output, and an output that no input reaches is refused.
 - Port names are unique. Two inputs may share a place only in different phases.
-- Every declared input is required: the grid waits for a late one, even if no cell reads it.
 - A result can be read from its queue in the tick after it leaves, and its place is free in the
   tick that it's read.
 - A tick that lacks both a sample and room counts as a pause for input.
@@ -36,5 +40,8 @@ researchers.
 - A cell is routing when a `pass` moves a valid value, computing when another operation has its
   operands, and idle when it holds or lacks one. The `all` line includes unconfigured cells.
 - A bad line ends the stream. The rows before it get their results, and there's no report.
+- A read that fails stops the run at once, so the rows that are still in the grid get no results.
+- Lines end with LF or CR LF, and the last needs neither. A configuration may begin with a
+  byte-order mark, but a stream may not.
 - To keep memory fixed, a line of samples may have 65,536 bytes, and 64 more for each input.
 - A run that would last over 10^18 ticks stops with an error.
