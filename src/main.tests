@@ -63,6 +63,19 @@ test "the rows before a bad line get their results" with scenarios {
   })
 }
 
+const lone_cr = "a comment goes on after a CR, but lines end with LF or CR LF"
+
+test "a comment that goes on after a lone CR is a mistake" with scenarios {
+  with_tool(() => {
+    expect run_command("run adder", input: "3 4 # fine\r\n# buoy\r1 1\r2 2\r3 3\r")
+      == CommandResult { exit_code: 1, stdout: "7\n", stderr: "grid: samples: line 2: {lone_cr}\n" }
+
+    write_file("mixed", "{adder}\n# one more\routput near south 0\n")
+    expect run_command(each("run mixed in", "words mixed"))
+      == CommandResult { exit_code: 1, stderr: "grid: configuration: line 7: {lone_cr}\n" }
+  })
+}
+
 test "each other failure has a message and an exit code" with scenarios {
   with_tool(() => {
     write_file("bad", "grid 1 1\nwire")
