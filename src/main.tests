@@ -13,6 +13,8 @@ const adder = """
   cell 0 1: pass west
   """
 
+const one_cell = "grid 1 1\ninput a west 0\noutput y east 0\ncell 0 0: pass west\n"
+
 fn with_tool(scene: fn()) {
   scenarios.run(main, autostart: false, files: [("adder", adder), ("in", "1 2\n3 x\n5 6\n")], scene)
 }
@@ -73,6 +75,63 @@ test "a comment that goes on after a lone CR is a mistake" with scenarios {
     write_file("mixed", "{adder}\n# one more\routput near south 0\n")
     expect run_command(each("run mixed in", "words mixed"))
       == CommandResult { exit_code: 1, stderr: "grid: configuration: line 7: {lone_cr}\n" }
+  })
+}
+
+table LineEnd | characters: Str {
+  lf          | "\n"
+  cr_lf       | "\r\n"
+  cr_cr_lf    | "\r \r\n"
+  cr          | "\r"
+}
+
+// What its writer means as a line, whether or not its end makes it one.
+data Line { is_indented: Bool, has_content: Bool, has_comment: Bool, end: LineEnd }
+
+fn text_of(lines: [Line], content: fn(Int) -> Text) -> Text {
+  var text = ""
+  for i, line in lines {
+    if line.is_indented { text.add(" \t") }
+    if line.has_content { text.add(content(i)) }
+    if line.has_comment { text.add("# note") }
+    text.add(line.end.characters)
+  }
+
+  text
+}
+
+// Returns the lines before the one that the command refused, which has to have a CR inside it.
+fn lines_before_refusal(outcome: CommandResult, text: Str) -> Text {
+  expect outcome.exit_code == 1
+  number = outcome.stderr.words().list()[3].trim_suffix(":").to_int() else panic("it names a line")
+  lines = text.lines()
+  expect lines[number - 1].trim().has('\r')
+  lines[..number - 1].join("\n")
+}
+
+test "however lines end, each row gets its results until a line is refused" (lines: List<Line>)
+    with scenarios {
+  samples = text_of(lines, _ => "7")
+  with_tool(() => {
+    write_file("one", one_cell)
+    outcome = run_command("run one", input: samples)
+    accepted = if outcome.exit_code == 0 { samples } else { lines_before_refusal(outcome, samples) }
+    expect outcome.stdout == "7\n".repeat(accepted.count("7"))
+  })
+}
+
+test "however lines end, each statement takes effect unless a line is refused" (lines: List<Line>)
+    with scenarios {
+  grid = one_cell + text_of(lines, i => "output y{i} east 0")
+  with_tool(() => {
+    write_file("many", grid)
+    outcome = run_command("run many", input: "7")
+    if outcome.exit_code == 0 {
+      expect outcome.stdout.count("7") == grid.count("output")
+    } else {
+      _ = lines_before_refusal(outcome, grid)
+      expect outcome.stdout == ""
+    }
   })
 }
 
