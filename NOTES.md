@@ -43,5 +43,8 @@ researchers.
 - A read that fails stops the run at once, so the rows that are still in the grid get no results.
 - Lines end with LF or CR LF, and the last needs neither. A configuration may begin with a
   byte-order mark, but a stream may not.
+- In a stream or a configuration, a comment is a mistake if anything but white space comes anywhere
+  after a CR in it. That's reported ahead of any other mistake in the line, even its length, so
+  long as it's within the part that fits.
 - To keep memory fixed, a line of samples may have 65,536 bytes, and 64 more for each input.
 - A run that would last over 10^18 ticks stops with an error.

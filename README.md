@@ -74,7 +74,8 @@ operand that it needs is invalid. `select` doesn't need the operand that it pass
 ## Streams and pauses
 
 Each line has a sample for each input, in the order they were declared, and gives a line with a
-result for each output. `x` is an invalid value, and `#` begins a comment.
+result for each output. `x` is an invalid value, and `#` begins a comment. Lines end with LF or
+CR LF, so a comment that goes on after a lone CR is a mistake, here and in a configuration.
 
 In each **tick** of the emulated clock, the whole grid either runs a cycle or pauses. It pauses while
 - a sample that's due hasn't arrived: `580@20` arrives in tick 20; or

@@ -2,6 +2,7 @@
 // syntax.
 
 import system
+import ./comments
 import ./value { Value }
 import ./word { Word }
 
@@ -102,7 +103,11 @@ pub fn Config.find_input(self, cell: Position, side: Side, phase: Size) -> Size?
 pub fn parse(text: Str) -> Config {
   var parsed: Config? = none
   for index, line in text.lines() {
-    statement = line.cut('#').0
+    (statement, comment) = line.cut('#')
+    if comment is some(rest) and comments.hides_a_line(rest) {
+      fail ConfigError { line_number: index + 1, message: comments.lone_cr_message }
+    }
+
     if statement.is_blank() { continue }
     {
       if edit parsed is some(config) {

@@ -78,6 +78,13 @@ test "a comment that goes on after a lone CR is a mistake" with scenarios {
   })
 }
 
+test "a stream of lone CRs is told so, even if it's too long for one line" with scenarios {
+  with_tool(() => {
+    expect run_command("run adder", input: "# buoy\r{"1 2\r".repeat(50_000)}")
+      == CommandResult { exit_code: 1, stderr: "grid: samples: line 1: {lone_cr}\n" }
+  })
+}
+
 table LineEnd | characters: Str {
   lf          | "\n"
   cr_lf       | "\r\n"

@@ -3,6 +3,7 @@
 // `x` is an invalid sample, and `@40` gives a tick. Results are written in the same way, so one
 // grid's output can be another's input.
 
+import ./comments
 import ./machine { Sample }
 import ./timing { Tick }
 import ./value { Number, Value }
@@ -12,6 +13,7 @@ pub table RowError | message: LogLine {
   bad_sample       | "a sample is x, or an integer from -2147483647 to 2147483647"
   bad_tick         | "a tick is an integer from 0 to 10^18"
   too_long         | "the line is too long"
+  lone_cr          | comments.lone_cr_message
 }
 
 // Without a limit, a stream with no line breaks would fill memory.
@@ -19,9 +21,15 @@ pub fn max_line_bytes(input_count: Size) -> Int { 65_536 + 64 * input_count }
 
 // Fills `row` from the line. Returns false if the line is blank or just a comment.
 pub fn parse(line: [u8], edit row: [Sample]) -> Bool {
-  if line.size > max_line_bytes(row.size) { fail RowError.too_long }
+  limit = max_line_bytes(row.size)
+  (samples, comment) = line.first_items(limit).cut('#')
+
+  // This comes first, since a long stream of lone CRs is also one line that's too long.
+  if comment is some(text) and comments.hides_a_line(text) { fail RowError.lone_cr }
+  if line.size > limit { fail RowError.too_long }
+
   var count = 0
-  for field in line.cut('#').0.words() {
+  for field in samples.words() {
     if count == row.size { fail RowError.wrong_count }
     row[count] = parse_sample(field)
     count += 1
