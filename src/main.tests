@@ -142,6 +142,19 @@ test "however lines end, each statement takes effect unless a line is refused" (
   })
 }
 
+test "a stream may begin with one byte-order mark" with scenarios {
+  with_tool(() => {
+    write_file("one", one_cell)
+    expect output_of("run one", "\u{feff}1\r\n2\r\n") == "1\n2\n"
+
+    (samples, stdout, line) =
+      each(("\u{feff}\u{feff}1", "", 1), (" \u{feff}1", "", 1), ("\u{feff}1\n\u{feff}2", "1\n", 2))
+    message = "a sample is x, or an integer from -2147483647 to 2147483647"
+    expect run_command("run one", input: samples)
+      == CommandResult { exit_code: 1, stdout, stderr: "grid: samples: line {line}: {message}\n" }
+  })
+}
+
 test "each other failure has a message and an exit code" with scenarios {
   with_tool(() => {
     write_file("bad", "grid 1 1\nwire")
