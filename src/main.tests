@@ -1,6 +1,7 @@
 // These tests run the real main on a simulated machine.
 
 import random
+import tasks
 import server/scenarios { CommandResult, becomes_true, run_command, start_command, write_file }
 import ./random_grids { Temper, any_machine, any_stream, config_text, stream_text }
 
@@ -152,6 +153,31 @@ test "a stream may begin with one byte-order mark" with scenarios {
     message = "a sample is x, or an integer from -2147483647 to 2147483647"
     expect run_command("run one", input: samples)
       == CommandResult { exit_code: 1, stdout, stderr: "grid: samples: line {line}: {message}\n" }
+  })
+}
+
+test "a byte-order mark changes nothing, whatever follows it and however it arrives" (
+  lines: List<Line>,
+) with scenarios {
+  samples = text_of(lines, i => "{i}")
+  marked = "\u{feff}{samples}"
+  with_tool(() => {
+    write_file("one", one_cell)
+    write_file("marked", marked)
+    expected = run_command("run one", input: samples)
+    expect run_command("run one marked") == expected
+
+    for piece_size in 1..=4 {
+      process = start_command("run one")
+      for piece in marked.bytes.chunks(piece_size) {
+        process.type_bytes(piece)
+        _ = tasks.sleep(100ms)
+      }
+
+      process.close_input()
+      expect process.wait_for_exit(1s) == expected.exit_code
+      expect (process.stdout(), process.stderr()) == (expected.stdout, expected.stderr)
+    }
   })
 }
 
