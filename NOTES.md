@@ -41,8 +41,8 @@ researchers.
   operands, and idle when it holds or lacks one. The `all` line includes unconfigured cells.
 - A bad line ends the stream. The rows before it get their results, and there's no report.
 - A read that fails stops the run at once, so the rows that are still in the grid get no results.
-- Lines end with LF or CR LF, and the last needs neither. A configuration may begin with a
-  byte-order mark, but a stream may not.
+- Lines end with LF or CR LF, and the last needs neither. A configuration or a stream may begin with
+  one byte-order mark, which is no part of its first line. A mark among the samples is a mistake.
 - In a stream or a configuration, a comment is a mistake if anything but white space comes anywhere
   after a CR in it. That's reported ahead of any other mistake in the line, even its length, so
   long as it's within the part that fits.

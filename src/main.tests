@@ -181,6 +181,20 @@ test "a byte-order mark changes nothing, whatever follows it and however it arri
   })
 }
 
+test "looking for a byte-order mark takes nothing from the first line" with scenarios {
+  with_tool(() => {
+    write_file("one", one_cell)
+    expect output_of("run one", "\u{feff}{"12".pad_start(65_600)}") == "12\n"
+
+    write_file("cut", "\u{feff}".bytes[..2])
+    expect run_command("run one cut").exit_code == 1
+
+    process = start_command("run adder")
+    process.type_text("1\n")
+    expect process.wait_for_exit(1s) == 1
+  })
+}
+
 test "each other failure has a message and an exit code" with scenarios {
   with_tool(() => {
     write_file("bad", "grid 1 1\nwire")

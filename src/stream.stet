@@ -7,6 +7,7 @@ import ./rows { RowError }
 import ./timing { OutOfTicks }
 
 const output_buffer_bytes = 65_536
+const byte_order_mark = "\u{feff}"
 
 pub data BadLine { line_number: Int, error: RowError }
 
@@ -42,6 +43,7 @@ pub fn run(edit emulator: Emulator, take input: io.Reader, with_ticks: Bool) {
 fn feed(edit emulator: Emulator, take input: io.Reader, edit printer: Printer) {
   var row = List.filled(emulator.flow.config.inputs.size, Sample { value: 0 })
   var line_number = 0
+  skip_byte_order_mark(edit input)
   while buffer_lines(edit input, rows.max_line_bytes(row.size)) is some(size) {
     for line in input.buffered()[..size].split('\n') {
       line_number += 1
@@ -60,6 +62,15 @@ fn feed(edit emulator: Emulator, take input: io.Reader, edit printer: Printer) {
 fn print_finished_rows(edit emulator: Emulator, edit printer: Printer) {
   emulator.flush(results => printer.add(results))
   printer.flush()
+}
+
+// It asks for a byte at a time, so that a short first line needn't wait for the next.
+fn skip_byte_order_mark(edit input: io.Reader) {
+  for i, byte in byte_order_mark.bytes {
+    if input.fill(i + 1) <= i or input.buffered()[i] != byte { return }
+  }
+
+  input.skip(byte_order_mark.size)
 }
 
 // Reads until a whole line is buffered, or one that's already too long. Returns the size of the
