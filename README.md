@@ -51,9 +51,16 @@ period.
 
 One row of samples enters in each rotation. A port acts as an edge cell's neighbor in one cycle of
 the rotation, which is its `phase`. An output's **delay** is the number of cycles from the start of
-a row's rotation until the shortest route brings it any sample of that row. That's when the row's
-result leaves, so longer routes bring it earlier rows. Every operand is a route, whatever the values
-are, except the one that a `select` passes over when its condition is the word's own constant.
+a row's rotation until the row's result leaves. By default, that's when the shortest route brings it
+any sample of that row, so longer routes bring it earlier rows. Every operand is a route, whatever
+the values are, except the one that a `select` passes over when its condition is the word's own
+constant. If you mean a longer route, declare the delay:
+
+    output NAME SIDE INDEX [phase PHASE] [delay CYCLES]
+
+The output's phase is then CYCLES modulo the period, and any `phase` has to agree. CYCLES can be from
+the shortest delay in that phase up to 1000000. A longer delay lets a result use later rows. After
+the last row the inputs are invalid, and the grid runs on until every row has its results.
 
 A word has 32 bits, `0xOABCKKKK`: an operation, the sources of three operands, and a signed
 constant. The sources are 1 `north`, 2 `east`, 3 `south`, 4 `west`, 5 `self` and 6, the constant.

@@ -7,9 +7,12 @@ import ./value { Value }
 import ./word { Word }
 
 const max_period = 16
+const max_delay = 1_000_000
 
 // How many cycles a rotation takes. A cycle's position in its rotation is its phase.
 pub type Period = Int where 1 <= it <= max_period
+
+pub type DeclaredDelay = Int where 0 <= it <= max_delay
 
 // Row 0 is on the north edge, and column 0 on the west edge.
 pub data Position { row: Int, column: Int }
@@ -18,7 +21,13 @@ pub type Side = north | east | south | west
 pub data Cell { start: Value, words: List<Word> }
 
 // A port acts once in each rotation. It stands just outside the grid, as an edge cell's neighbor.
-pub data Port { name: Text, side: Side, index: Size, phase: Size }
+pub data Port {
+  name: Text,
+  side: Side,
+  index: Size,
+  phase: Size,
+  delay: DeclaredDelay? = none,  // Only an output can declare one.
+}
 
 // Where and when an input's samples enter.
 data Entrance { side: Side, index: Int, phase: Int }
@@ -125,7 +134,7 @@ pub fn parse(text: Str) -> Config {
 }
 
 fn parse_grid(statement: Str) -> Config {
-  (fields, period) = split_option(statement, "period")
+  (fields, period) = split_option(statement.words().list(), "period")
   ["grid", rows, columns] = fields else fail expected("grid ROWS COLUMNS [period CYCLES]")
   Config {
     rows: parse_number("the number of rows", rows, 1, value.max_magnitude),
@@ -135,10 +144,11 @@ fn parse_grid(statement: Str) -> Config {
 }
 
 fn Config.add(edit self, statement: Str) {
-  match statement.words().list() {
+  fields = statement.words().list()
+  match fields {
     ["cell", ..] => @add_cell(statement)
     ["input", ..] => {
-      port = @parse_port(statement)
+      port = @parse_port(fields, "input NAME SIDE INDEX [phase PHASE]")
       if @input_by_entrance.get(port.entrance()) is some(other) {
         fail Mistake { message: "input {@inputs[other].name} already enters there in that phase" }
       }
@@ -148,7 +158,8 @@ fn Config.add(edit self, statement: Str) {
       @inputs.push(port)
     }
     ["output", ..] => {
-      port = @parse_port(statement)
+      (rest, delay) = split_option(fields, "delay")
+      port = @parse_port(rest, "output NAME SIDE INDEX [phase PHASE] [delay CYCLES]", delay)
       @port_names.add(port.name)
       @outputs.push(port)
     }
@@ -156,28 +167,36 @@ fn Config.add(edit self, statement: Str) {
   }
 }
 
-fn Config.parse_port(self, statement: Str) -> Port {
-  (fields, phase) = split_option(statement, "phase")
-  [_, name, side_name, index] =
-    fields else fail expected("{fields[0]} NAME SIDE INDEX [phase PHASE]")
+fn Config.parse_port(self, fields: [Str], usage: Str, delay: Str? = none) -> Port {
+  (rest, phase) = split_option(fields, "phase")
+  [_, name, side_name, index] = rest else fail expected(usage)
   if @port_names.has(name) {
     fail Mistake { message: "there's already a port named {name}" }
   }
 
   side = Side.from_name(side_name) else fail expected("north, east, south or west")
   length = if side is :north | :south { @columns } else { @rows }
-  Port {
+  port = Port {
     name,
     side,
     index: parse_number("the index", index, 0, length - 1),
     phase: parse_number("the phase", phase else "0", 0, @period - 1),
   }
+
+  digits = delay else return port
+  cycles = parse_number("the delay", digits, 0, max_delay)
+  last_phase = cycles % @period
+  if phase is not none and port.phase != last_phase {
+    fail Mistake { message: "a delay of {cycles} ends in phase {last_phase}, not {port.phase}" }
+  }
+
+  Port { ..port, phase: last_phase, delay: cycles }
 }
 
 fn Config.add_cell(edit self, statement: Str) {
   usage = "cell ROW COLUMN [start NUMBER]: WORD; WORD..."
   (head, some(body)) = statement.cut(':') else fail expected(usage)
-  (fields, start) = split_option(head, "start")
+  (fields, start) = split_option(head.words().list(), "start")
   [_, row, column] = fields else fail expected(usage)
   position = Position {
     row: parse_number("the row", row, 0, @rows - 1),
@@ -205,9 +224,8 @@ fn parse_start(text: Str?) -> Value {
   Value(parse_number("the start", digits, -value.max_magnitude, value.max_magnitude))
 }
 
-// Splits a statement into fields, and takes `KEYWORD VALUE` off the end if it's there.
-fn split_option(statement: Str, keyword: Str) -> (List<Str>, Str?) {
-  fields = statement.words().list()
+// Takes `KEYWORD VALUE` off the end of a statement's fields, if it's there.
+fn split_option(fields: [Str], keyword: Str) -> (List<Str>, Str?) {
   match fields {
     [_, .., name, last] if name == keyword => (copy fields[..fields.size - 2], last)
     else => (fields, none)

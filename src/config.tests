@@ -34,6 +34,8 @@ test "a mistake is reported with its line" {
     ("input w west 2", "the index has to be from 0 to 1"),
     ("output w south 3", "the index has to be from 0 to 2"),
     ("output w south 0 phase 4", "the phase has to be from 0 to 3"),
+    ("input w west 0 delay 4", "expected input NAME SIDE INDEX [phase PHASE]"),
+    ("output w south 0 phase 0 delay 7", "a delay of 7 ends in phase 3, not 0"),
     ("input v west 0", "there's already a port named v"),
     ("output u west 0", "there's already a port named u"),
     ("input w north 2 phase 3", "input u already enters there in that phase"),
@@ -47,6 +49,22 @@ test "a mistake is reported with its line" {
     ("cell 0 0 start -2147483648: hold", "the start has to be from -2147483647 to 2147483647"),
   )
   expect mistake_in("{sample}\n{line}") == "line 8: {message}"
+}
+
+test "a declared delay gives an output its phase" {
+  (options, phase, delay) =
+    each(("delay 7", 3, 7), ("phase 3 delay 7", 3, 7), ("delay 1000000", 0, 1_000_000))
+  expect parse("{sample}\noutput delay south 2 {options}").outputs[1]
+    == Port { name: "delay", side: :south, index: 2, phase, delay }
+}
+
+test "a delay comes last, and is a whole number up to a million" {
+  output = "{sample}\noutput w south 0"
+  expect mistake_in(
+    "{output} {each("delay", "delay 7 phase 3", "delay 7 delay 7", "phase delay 7")}"
+  ) == "line 8: expected output NAME SIDE INDEX [phase PHASE] [delay CYCLES]"
+  expect mistake_in("{output} delay {each("-1", "2.5", "x", "1000001", "9".repeat(30))}")
+    == "line 8: the delay has to be from 0 to 1000000"
 }
 
 test "the grid comes first, and needs ports" {

@@ -42,6 +42,7 @@ pub type Dataflow {
   claim every i, tap in @taps {
     is_tap_of(@config, @config.outputs[i], tap) and @ranks.has(tap.source)
   }
+  claim every i, tap in @taps { has_declared_delay(@config.outputs[i], tap) }
   claim every group in @groups {
     every node in group.nodes { is_wired(@config, node) }
   }
@@ -174,12 +175,15 @@ fn check_order(config: Config, groups: [Group], ranks: Map<Slot, Rank>) -> Bool 
   }
 }
 
-// An output's delay is the length of the shortest route to it from any input. So its result for a
-// row is the first that the row can affect, and no later row has a part in it.
+// An output that declares no delay gets that of the shortest route to it from any input. So its
+// result for a row is the first that the row can affect, and no later row has a part in it.
 fn find_taps(config: Config, nodes: [Node], indexes: Map<Slot, Size>) -> List<Tap> {
   claim if succeeds { result.size == config.outputs.size }
   claim if succeeds {
-    every i, tap in result { is_beside(config, config.outputs[i], tap.source) }
+    every i, tap in result {
+      is_beside(config, config.outputs[i], tap.source)
+        and has_declared_delay(config.outputs[i], tap)
+    }
   }
 
   // One more node stands for the start of a rotation.
@@ -208,7 +212,9 @@ fn find_taps(config: Config, nodes: [Node], indexes: Map<Slot, Size>) -> List<Ta
       earliest.cost(index).map(computed_at => computed_at + 1)
     })
 
-    delay = delays[port.phase] else fail unreached(port, delays)
+    shortest = delays[port.phase] else fail unreached(port, delays)
+    delay: Int = port.delay else shortest
+    if delay < shortest { fail too_soon(port, shortest) }
     Tap { source: slot_before(config, cell, port.phase), delay }
   })
 }
@@ -226,6 +232,11 @@ fn unreached(output: Port, delays: [Int?]) -> ConfigError {
     message.add(", but one does in phase {phase}")
   }
 
+  ConfigError { line_number: none, message }
+}
+
+fn too_soon(output: Port, shortest: Int) -> ConfigError {
+  message = "output {output.name} needs a delay of at least {shortest} in phase {output.phase}"
   ConfigError { line_number: none, message }
 }
 
@@ -272,6 +283,10 @@ pub spec fn is_just_before(config: Config, slot: Slot, phase: Int) -> Bool {
 
 pub spec fn is_tap_of(config: Config, output: Port, tap: Tap) -> Bool {
   is_beside(config, output, tap.source) and tap.delay % config.period == output.phase
+}
+
+spec fn has_declared_delay(output: Port, tap: Tap) -> Bool {
+  if output.delay is some(declared) { tap.delay == declared } else { true }
 }
 
 pub spec fn is_beside(config: Config, output: Port, source: Slot) -> Bool {

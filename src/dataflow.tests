@@ -19,6 +19,24 @@ test "a delay counts from the start of the row's rotation to the output's phase"
   ]) == [2, 3, 4]
 }
 
+test "an output may declare any delay from its shortest in that phase" {
+  declared = each(0..9)
+  output = "output b east 0 delay {declared}"
+  lines = [
+    "grid 1 1 period 3",
+    "input a west 0 phase 1",
+    "output plain east 0",
+    output,
+    "cell 0 0: hold; pass west; hold",
+  ]
+  if declared >= 2 {
+    expect delays(lines) == [3, declared]
+  } else {
+    message = "output b needs a delay of at least {declared + 3} in phase {declared}"
+    expect delays(lines) fails ConfigError { line_number: none, message }
+  }
+}
+
 test "an output that no input reaches is refused" {
   cell = each(
     "",
@@ -30,7 +48,7 @@ test "an output that no input reaches is refused" {
   expect delays([
     "grid 1 1 period 2",
     "input a west 0",
-    "output b east 0",
+    each("output b east 0", "output b east 0 delay 100"),
     cell,
   ]) fails ConfigError { message: "no input reaches output b in phase 0", .. }
 }
