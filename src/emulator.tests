@@ -1,7 +1,7 @@
 import random
 import ./config
 import ./model { Outcome, Timed }
-import ./random_grids { Temper, any_machine, any_stream, config_text }
+import ./random_grids { Temper, any_machine, any_stream, config_text, declare_delays }
 
 // `near` doubles a sample in 1 cycle, and `far` adds one to that in 2 more.
 const two_outputs = """
@@ -115,9 +115,9 @@ fn Emulator.outcome(
   outcome
 }
 
-fn compare_with_model(seed: u64) -> Outcome {
-  var rng = random.new(seed)
-  machine = any_machine(edit rng)
+fn compare_with_model(seed: u64, has_delays: Bool = false) -> Outcome {
+  var rng = random.new(seed), machine = any_machine(edit rng)
+  if has_delays { declare_delays(edit rng, edit machine, 30) }
   stream = any_stream(edit rng, machine, rng.below(25))
   flow = Dataflow(config.parse(config_text(machine)))
   for i, port in machine.outputs { expect machine.delay(port) == flow.taps[i].delay }
@@ -129,7 +129,7 @@ fn compare_with_model(seed: u64) -> Outcome {
 }
 
 test "values, ticks, delays and usage match the model's" (seed: u64) {
-  _ = compare_with_model(seed)
+  for has_delays in [false, true] { _ = compare_with_model(seed, has_delays) }
 }
 
 test "the random grids give valid results, overflows and both kinds of pause" {
@@ -171,9 +171,12 @@ test "the calm grids have feedback, long delays, and results that still vary at 
   expect lively.count(((flow, _)) => flow.taps.any(tap => tap.delay > 8)) >= 2
 }
 
-test "pauses change no result, and without them each leaves after its fixed delay" (seed: u64) {
-  var rng = random.new(seed)
-  machine = any_machine(edit rng)
+test "pauses change no result, and without them each leaves after its fixed delay" (
+  seed: u64,
+  has_delays: Bool,
+) {
+  var rng = random.new(seed), machine = any_machine(edit rng)
+  if has_delays { declare_delays(edit rng, edit machine, 300) }
   flow = Dataflow(config.parse(config_text(machine)))
   late = any_stream(edit rng, machine, rng.below(25))
   prompt = late.map(row => row.map(sample => Timed { ..sample, tick: 0 }))

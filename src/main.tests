@@ -3,7 +3,7 @@
 import random
 import tasks
 import server/scenarios { CommandResult, becomes_true, run_command, start_command, write_file }
-import ./random_grids { Temper, any_machine, any_stream, config_text, stream_text }
+import ./random_grids { Temper, any_machine, any_stream, config_text, declare_delays, stream_text }
 
 const adder = """
   grid 1 2
@@ -257,10 +257,12 @@ test "a port's name can't send the terminal a command" with scenarios {
 test "the command prints what the model does, when a stream ends near the end of a block" (
   seed: u64,
   temper: Temper,
+  has_delays: Bool,
 ) with scenarios {
   set_time_limit(120s)
   var rng = random.new(seed)
-  machine = any_machine(edit rng, longest_side: 6, temper: temper)
+  var machine = any_machine(edit rng, longest_side: 6, temper: temper)
+  if has_delays { declare_delays(edit rng, edit machine, 600) }
   stream = any_stream(edit rng, machine, 256 * rng.between(1, 2) + rng.between(-3, 2), temper)
   expected = machine.run(stream)
   results = List.filled_by(stream.size, row => expected.results.map(column => column[row]))

@@ -2,7 +2,7 @@
 // time, with a register in each cell and a real queue at each output, and decodes the bits itself.
 
 // Sides have the codes that words use: 1 is north, 2 east, 3 south and 4 west.
-pub data Port { row: Int, column: Int, side: Int, phase: Int }
+pub data Port { row: Int, column: Int, side: Int, phase: Int, delay: Int? = none }
 
 pub data Cell { start: Int?, words: List<Int> }
 
@@ -85,8 +85,10 @@ fn needed_sources(word: Int) -> List<Int> {
   needed
 }
 
+pub fn Machine.delay(self, output: Port) -> Int? { output.delay else @shortest_delay(output) }
+
 // Spreads a dye from the inputs, and returns the cycle in which the output first sees it.
-pub fn Machine.delay(self, output: Port) -> Int? {
+fn Machine.shortest_delay(self, output: Port) -> Int? {
   needs = @cells.map((position, cell) => (position, cell.words.map(word => needed_sources(word))))
   var dyed = Set<(Int, Int)>()
   for cycle in 0..=(@cells.size + 1) * @period {

@@ -42,6 +42,16 @@ pub fn any_machine(edit rng: Rng, longest_side: Size = 4, temper: Temper = :wild
   }
 }
 
+// Has most outputs declare a delay, which is up to `most_rotations` longer than their shortest.
+pub fn declare_delays(edit rng: Rng, edit machine: Machine, most_rotations: Size) {
+  machine.outputs = machine.outputs.map(port => {
+    if rng.chance(0.3) { return port }
+    shortest = machine.delay(port) else panic("an input reaches each output")
+    rotations = rng.between(0, pick(edit rng, [2, most_rotations]))
+    Port { ..port, delay: shortest + rotations * machine.period }
+  })
+}
+
 fn any_port(edit rng: Rng, machine: Machine) -> Port {
   side = rng.between(1, 4)
   (row, column) = (rng.below(machine.rows), rng.below(machine.columns))
@@ -142,5 +152,9 @@ fn timed_text(item: Timed) -> Text {
 
 fn port_text(port: Port) -> Text {
   side = ["north", "east", "south", "west"][port.side - 1]
-  "{side} {if port.side % 2 == 0 { port.row } else { port.column }} phase {port.phase}"
+  place = "{side} {if port.side % 2 == 0 { port.row } else { port.column }}"
+  delay = port.delay else return "{place} phase {port.phase}"
+
+  // A delay needs no phase, so half of the sides leave it out.
+  if port.side <= 2 { "{place} delay {delay}" } else { "{place} phase {port.phase} delay {delay}" }
 }
