@@ -2,13 +2,14 @@
 #
 #   next[i] = 2 now[i] - before[i] + (now[i-1] - 2 now[i] + now[i+1]) / 4
 #
-# Row i of the samples is `now[i] before[i]`. A point needs the one after it, so row i of the
-# results is next[i-1], and the first two rows are invalid.
+# Row i of the samples is `now[i] before[i]`. A point needs the one after it, so the delay is a row
+# longer than the shortest route's 6 cycles. Row i of the results is then next[i]. The first and the
+# last are invalid, since each lacks a neighbor.
 
 grid 2 5 period 2
 input now west 0
 input before west 1
-output next east 1
+output next east 1 delay 8
 
 # The top row takes two differences, and scales them. A cell that takes a difference keeps the old
 # value in one phase, and subtracts it from the new one in the next.

@@ -310,13 +310,30 @@ fn expect_results(example: [u8], samples: [Text], expected: [Text]) {
 
 test "the wave example agrees with its formula" (points: List<(i16, i16)>) with scenarios {
   expected = List.filled_by(points.size, row => {
-    if row < 2 { return "x" }
-    (now, before) = points[row - 1]
-    curvature = Int(points[row - 2].0) - 2 * Int(now) + points[row].0
+    if row == 0 or row == points.size - 1 { return "x" }
+    (now, before) = points[row]
+    curvature = Int(points[row - 1].0) - 2 * Int(now) + points[row + 1].0
     "{2 * Int(now) - before + (curvature + 2).floor_div(4)}"
   })
 
   expect_results(wave, points.map(((now, before)) => "{now} {before}"), expected)
+}
+
+test "the wave example loses only the points that lack a sample" with scenarios {
+  samples: List<Text> = [
+    "0 0", "0 20", "100 230", "400 580@20", "700 640", "400 230", "100 x", "0 0", "0 0",
+  ]
+  expect_results(wave, samples, ["x", "5", "20", "220", "610", "570", "x", "25", "x"])
+}
+
+test "a delay that's too short is told the shortest" with scenarios {
+  with_tool(() => {
+    write_file("hasty", wave.replace("delay 8", "delay 4"))
+    expect run_command("{each("run", "words")} hasty", input: "0 0\n") == CommandResult {
+      exit_code: 1,
+      stderr: "grid: configuration: output next needs a delay of at least 6 in phase 0\n",
+    }
+  })
 }
 
 test "the breaking example limits a wave by the depth" with scenarios {
