@@ -31,7 +31,7 @@ pub type Emulator {
   outlets: List<Outlet>,
   longest_lag: Size,
   rotations: Int = 0,
-  emitted: Size = 0,   // How many of the outlets' rows have been emitted, if `emit` then failed.
+  emitted: Size = 0,   // How many of the outlets' rows have been emitted, and not yet removed.
   is_due: List<Bool>,  // Scratch space, with an item for each output.
 }
   // The nth row of results is the nth row's: each is what the processor shows beside its output,
@@ -160,10 +160,12 @@ pub proof fn only_pauses_add_to_the_delay(run: Emulator, row: Int, output: Int) 
     <= run.timeline.input_pauses + run.timeline.output_pauses
 }
 
-// The results that are waiting are limited by the grid and the block, and not by the stream.
+// The results that are waiting are limited by the grid and the block, and not by the stream. So are
+// those that have been emitted and not yet removed.
 pub spec fn Emulator.holds_little(self) -> Bool {
-  every outlet in @outlets {
-    outlet.values.size <= @longest_lag and outlet.ticks.size <= @longest_lag + @engine.uncomputed
+  @emitted <= @longest_lag / 8 and every outlet in @outlets {
+    outlet.values.size - @emitted <= @longest_lag
+      and outlet.ticks.size - @emitted <= @longest_lag + @engine.uncomputed
   }
 }
 
@@ -344,6 +346,9 @@ pub fn Emulator.flush<E>(edit self, emit: fn([Sample]) fails E) {
     @emitted += 1
     deliver(row, emit, edit @results)
   }
+
+  // Removing rows moves all that are still waiting, and a long delay can keep a million waiting.
+  if @emitted <= @longest_lag / 8 { return }
 
   spec before = @outlets
   for i, edit outlet in @outlets {
