@@ -58,9 +58,9 @@ constant. If you mean a longer route, declare the delay:
 
     output NAME SIDE INDEX [phase PHASE] [delay CYCLES]
 
-The output's phase is then CYCLES modulo the period, and any `phase` has to agree. CYCLES can be from
-the shortest delay in that phase up to 1000000. A longer delay lets a result use later rows. After
-the last row the inputs are invalid, and the grid runs on until every row has its results.
+The output's phase is then CYCLES modulo the period, and any `phase` has to agree. CYCLES can be
+from the shortest delay in that phase up to 1000000. A longer delay lets a result use later rows.
+After the last row the inputs are invalid, and the grid runs on until every row has its results.
 
 A word has 32 bits, `0xOABCKKKK`: an operation, the sources of three operands, and a signed
 constant. The sources are 1 `north`, 2 `east`, 3 `south`, 4 `west`, 5 `self` and 6, the constant.
@@ -95,13 +95,14 @@ In each **tick** of the emulated clock, the whole grid either runs a cycle or pa
 
 src/machine.stet defines the processor a cycle at a time: which word a cell runs, and which
 neighbor, port or constant each source means. The emulator computes 256 rotations at a time, and is
-proved against that definition, for every grid, stream and queue setting.
+proved against that definition, for every grid, declared delay, stream and queue setting.
 
 - An operation's result is valid exactly when the operands that it needs are valid and the answer
   fits. A valid result is the true answer, and wouldn't change if a missing operand were supplied.
 - A word means the same after it's encoded and decoded, and no two bit patterns mean the same word.
 - Each row of samples gives one row of results, once and in order. Each result is the value that the
   definition has at that output, the output's delay after the row began.
+- If an output declares a delay, that's the delay that it has.
 - A value moves at most one cell in a cycle: a sample that's n cells away can't be seen in fewer
   than n cycles.
 - Pauses change no result's value.
@@ -110,10 +111,11 @@ proved against that definition, for every grid, stream and queue setting.
 - A result leaves in the cycle that's its output's delay after its row began. Only pauses make its
   tick any later, and the ticks that ran and paused add up to the clock.
 - Results don't pile up. Between rows, those that wait for the rest of their row are limited by the
-  longest delay and one block. Computing a block allocates no memory.
+  longest delay and one block, and finished ones that are still kept by an eighth of that delay.
+  Computing a block allocates no memory.
 
 The proofs begin at a parsed configuration and the rows that the emulator is given, and end at the
-rows of results that it has ready for printing. They take each output's delay as it was found.
+rows of results that it has ready for printing. They take an undeclared delay as it was found.
 They're about calls that succeed: that a sound grid is accepted, and that its run ends without a
 panic or an error, is only tested.
 
@@ -125,16 +127,17 @@ delay ends in its output's phase. It panics if not. Indexes and counters are che
 
 ## What's only tested
 
-- That a delay is the shortest route, so that no later row has a part in a result; and that an
-  output is refused only when no input reaches it.
-- Cell usage, and the report, with its split of pauses between input and output.
-- Reading configurations and lines of samples, and that a word's bits are laid out as in the table
-  above.
+- That an undeclared delay is the shortest route, so that no later row has a part in its results;
+  and that an output is refused just when no input reaches it, or it declares a shorter delay.
+- Cell usage, and the report, with its delays and its split of pauses between input and output.
+- Reading configurations and lines of samples, with their comments, line ends and byte-order marks,
+  and that a word's bits are laid out as in the table above.
 - That each line's row is given to the emulator once, and that each row of results is handed to the
   printer once, and printed.
 - Fixed memory for the whole program. test/long_stream.py measures it on ten million rows.
   test/fixed_memory.py does on two million each for feedback, period 16, outputs that are far apart,
-  `--ticks`, and the shallowest and deepest queues. Both need Linux's /proc.
+  `--ticks`, and the shallowest and deepest queues. test/long_delay.py does on eight million with
+  the longest delay, and times them. All three need Linux's /proc.
 - That the time to load a grid is in step with its size (test/large_grids.py).
 - The examples.
 
@@ -148,3 +151,4 @@ On one core, examples/wave.grid runs about 14 million rows a second. A 32 × 32 
 0.4 ns for each cycle of a cell, or 4 ns inside a feedback loop. Memory is about 1.4 KB for each
 configured cell in each phase. An output also needs at least 12 bytes for each rotation that its
 results wait for the slowest output's, which adds up when there are thousands that are far apart.
+Beside a delay of 1000000 at period 1, each output with a short delay takes about 16 MB.
