@@ -1,7 +1,8 @@
 # Notes
 
 ## Open questions
-There are none.
+- "An output may use only earlier rows, or only later ones" is read as a permission, so `a[-2]` can
+  be an output by itself. It can't forbid using both, since the wave formulas do. Is that right?
 
 ## Rules that must always hold
 1. A value moves at most one cell in a cycle.
@@ -14,6 +15,9 @@ There are none.
    the declared one if I gave one.
 5. A cell does what its binary word says, and a word that means nothing is refused.
 6. The configuration and the options bound the memory, however long the stream is.
+7. A layout computes exactly my formulas: row n of the results has each output's value at row n, and
+   is invalid just where the formulas say, however the grid pauses.
+8. Whatever `layout` prints is an ordinary configuration, which `run` and `words` accept.
 
 ## Other rules
 - Row 0 is on the north edge, and column 0 on the west edge.
@@ -47,3 +51,10 @@ There are none.
   long as it's within the part that fits.
 - To keep memory fixed, a line of samples may have 65,536 bytes, and 64 more for each input.
 - A run that would last over 10^18 ticks stops with an error.
+- In formulas, white space may come between any two parts, as in `a [ - 1 ]`. A number may have
+  leading zeros, but no `+` before it, even as an offset. Only a name takes an offset, and only one.
+- An output mentions an input even if `select` always passes over it, as in `select(1, 5, a)`.
+- A step on numbers alone is worked out beforehand. If it overflows it's invalid, and no mistake.
+- A name has no cell if it's only a number or some row of an input, or if no output needs it. Names
+  for the same step share a cell.
+- A file of formulas that isn't UTF-8 can't be read (exit 2), like a configuration.
