@@ -22,7 +22,7 @@ pub type Action =
 pub data Job { action: Action, term: Term }
 
 // A job comes after those that it needs. `outputs` has a job for each output.
-pub data Plan { jobs: List<Job>, outputs: List<Size> }
+pub data Plan { jobs: List<Job>, outputs: List<Size>, unused_inputs: Int }
 
 // The jobs whose results it reads.
 pub fn Job.needs(self) -> List<Size> {
@@ -53,7 +53,8 @@ pub fn plan(formulas: Formulas) -> Plan {
     planner.job_for(index, formulas.steps.list[index].reach)
   })
 
-  Plan { jobs: take planner.jobs, outputs }
+  unused_inputs = formulas.inputs.size - planner.jobs.count(job => job.action is :input(_))
+  Plan { jobs: take planner.jobs, outputs, unused_inputs }
 }
 
 fn step_of(output: Term) -> Size {

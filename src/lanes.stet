@@ -8,22 +8,33 @@
 // Values move north in the order that they're needed. So the operands of the first job that's left
 // always come together, and the lanes can't jam.
 
+import ./config { Position }
 import ./jobs { Plan }
 import ./yard { Height }
 
 // The job whose result is in each lane, from north to south.
 pub type Lanes = List<Size?>
 
+// Where an output's value leaves the lanes, which is as it would enter that column.
+pub data Exit { lane: Int, column: Int }
+
 pub data Schedule {
   borders: List<Lanes>,  // What enters each column from the west, and then what leaves the last.
   yard_height: Height,
   yard_rows: Int = 0,  // How many of those it uses.
-  lane_rows: Int = 0,
+  lane_rows: Int,
+  unused_inputs: Int,
+  exits: Map<Size, Exit> = Map(),  // By job.
 }
 
-pub fn Schedule.rows(self) -> Int { @yard_rows + @lane_rows }
+// An unused input needs a row to enter by, but no lane.
+pub fn Schedule.rows(self) -> Int { max(@yard_rows + @lane_rows, @unused_inputs) }
 
 pub fn Schedule.columns(self) -> Int { @borders.size - 1 }
+
+pub fn Schedule.position(self, lane: Int, column: Int) -> Position {
+  Position { row: @yard_rows + lane, column }
+}
 
 // A result that will leave the column, and the lanes in which it could do so.
 data Occupant { job: Size, first_lane: Int, last_lane: Int }
@@ -53,8 +64,16 @@ pub fn route(plan: Plan, yard_height: Height) -> Schedule {
   var router = Router(plan, yard_height)
   loop {
     router.add_column()
-    if router.next_job() is none { return take router.schedule }
+    if router.next_job() is none { break }
   }
+
+  var schedule = take router.schedule
+  column = schedule.columns()
+  for lane, content in schedule.borders[column] {
+    if content is some(job) { schedule.exits[job] = Exit { lane, column } }
+  }
+
+  schedule
 }
 
 fn Router.new(plan: Plan, yard_height: Height) -> Router {
@@ -75,7 +94,13 @@ fn Router.new(plan: Plan, yard_height: Height) -> Router {
 
   var west_edge = Lanes()
   for input in inputs.sorted_by(job => readers[job][0]) { west_edge.push(input) }
-  schedule = Schedule { borders: [west_edge], yard_height, lane_rows: inputs.size }
+  schedule = Schedule {
+    borders: [west_edge],
+    yard_height,
+    lane_rows: inputs.size,
+    unused_inputs: plan.unused_inputs,
+  }
+
   Router { plan, schedule, readers, is_started }
 }
 

@@ -1,11 +1,13 @@
-// The `grid` command. It exits with 1 for a mistake in a configuration or a stream, and with 2 for
-// a wrong option or a file that can't be read or written.
+// The `grid` command. It exits with 1 for a mistake in formulas, a configuration or a stream, and
+// with 2 for a wrong option or a file that can't be read or written.
 
 import cli
 import io
 import ./config { ConfigError }
 import ./dataflow { Dataflow }
 import ./emulator { Emulator }
+import ./formulas { FormulaError }
+import ./layout
 import ./report
 import ./stream { BadLine }
 import ./timing { Count, OutOfTicks }
@@ -14,6 +16,7 @@ import ./timing { Count, OutOfTicks }
 type Command =
   | run(Run)                 // run a stream of samples through a configuration
   | words(config: cli.File)  // check a configuration, and list its words' bits and meanings
+  | layout(file: cli.File)   // print a configuration that computes a file of formulas
 
 data Run {
   config: cli.File,          // the configuration
@@ -27,6 +30,8 @@ Command is cli.Cli
 Run is cli.Cli { config as "CONFIG", samples as "SAMPLES" }
 
 fn load(file: cli.File) -> Dataflow { Dataflow(config.parse(io.read_text(file.path()))) }
+
+fn lay_out(file: cli.File) -> Text { layout.lay_out(formulas.parse(io.read_text(file.path()))) }
 
 fn run(options: Run) {
   var emulator = Emulator(load(options.config), options.queue, options.read_every)
@@ -44,10 +49,12 @@ fn main() -> u8 {
     match command {
       :run(options) => run(options)
       :words(file) => io.write_stdout(report.words(load(file).config))
+      :layout(file) => io.write_stdout(lay_out(file))
     }
   } catch failure {
     return match failure {
       ConfigError(e) => io.report(1, "grid: configuration: {e}")
+      FormulaError(e) => io.report(1, "grid: formulas: {e}")
       BadLine(e) => io.report(1, "grid: samples: line {e.line_number}: {e.error.message}")
       OutOfTicks(_) => io.report(1, "grid: the run would last over 10^18 ticks")
       io.Error(e) => if e.reason is :closed { 141 } else { io.report(2, "grid: {e}") }

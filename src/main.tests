@@ -423,3 +423,32 @@ test "a longer delay gives a result a later row, until the stream ends" with sce
     }
   })
 }
+
+const wave_formulas: [u8] = embed "../examples/wave.formulas"
+
+test "the wave formulas get a compact layout, which computes what the one by hand does" (
+  points: List<(i16, i16)>,
+) with scenarios {
+  samples = points.map(((now, before)) => "{now} {before}").join("\n")
+  with_tool(() => {
+    write_file("by_hand", wave)
+    write_file("formulas", wave_formulas)
+    printed = output_of("layout formulas")
+    grid = config.parse(printed)
+    expect grid.rows * grid.columns * grid.period <= 200
+
+    write_file("printed", printed)
+    expect output_of("run printed", samples) == output_of("run by_hand", samples)
+    expect output_of("words printed").contains("scale")
+  })
+}
+
+test "a mistake in the formulas is told with its line and name" with scenarios {
+  with_tool(() => {
+    write_file("buoy", "input push\noutput heave = scale(heave[-1], 14336) + push\n")
+    expect run_command("layout buoy") == CommandResult {
+      exit_code: 1,
+      stderr: "grid: formulas: line 2: heave isn't defined on an earlier line\n",
+    }
+  })
+}
