@@ -21,6 +21,7 @@ type Command =
 data Run {
   config: cli.File,          // the configuration
   samples: cli.FileOrDash?,  // a line for each row of samples; standard input if it's left out
+  formulas: Bool,            // CONFIG is a file of formulas, to lay out first
   queue: Count = 2,          // how many results each output can hold
   read_every: Count = 1,     // read each output at most once in N ticks
   ticks: Bool,               // follow each result with the tick that it left in
@@ -34,7 +35,13 @@ fn load(file: cli.File) -> Dataflow { Dataflow(config.parse(io.read_text(file.pa
 fn lay_out(file: cli.File) -> Text { layout.lay_out(formulas.parse(io.read_text(file.path()))) }
 
 fn run(options: Run) {
-  var emulator = Emulator(load(options.config), options.queue, options.read_every)
+  flow = if options.formulas {
+    Dataflow(config.parse(lay_out(options.config)))
+  } else {
+    load(options.config)
+  }
+
+  var emulator = Emulator(flow, options.queue, options.read_every)
   stream.run(edit emulator, io.reader_or_stdin(options.samples?.path()), options.ticks)
 
   // The report is one of the run's outputs, so it's an error to lose it.
