@@ -3,7 +3,11 @@
 import random
 import tasks
 import server/scenarios { CommandResult, becomes_true, run_command, start_command, write_file }
-import ./random_grids { Temper, any_machine, any_stream, config_text, declare_delays, stream_text }
+import ./model { Timed }
+import ./random_formulas
+import ./random_grids {
+  Temper, any_machine, any_number, any_stream, config_text, declare_delays, stream_text,
+}
 
 const adder = """
   grid 1 2
@@ -559,4 +563,28 @@ test "the grid waits for an input that no formula uses" with scenarios {
 test "an output that passes over its only input is valid in every row" with scenarios {
   text = "input a\nfive = select(1, 5, a)\noutput y = five[-4] + five[3]\noutput z = five[-9]"
   expect_formulas(text, "x\n1\n", "10 5\n10 5\n")
+}
+
+test "random formulas give what the model does, however the grid pauses" (seed: u64)
+    with scenarios {
+  set_time_limit(120s)
+  var rng = random.new(seed)
+  (definitions, farthest) = [(3, 2), (30, 0), (12, 3), (4, 20)][rng.below(4)]
+  file = random_formulas.any_file(edit rng, definitions, farthest)
+  stream = List.filled_by(rng.between(1, 60), row => List.filled_by(file.inputs, _ => Timed {
+    number: if rng.chance(0.97) { any_number(edit rng) } else { none },
+    tick: if rng.chance(0.1) { rng.below(6 * row + 9) } else { 0 },
+  }))
+
+  var expected = ""
+  for row in file.results(stream.map(samples => samples.map(sample => sample.number))) {
+    expected.add("{row.map(number => if number is some(n) { "{n}" } else { "x" }).join(" ")}\n")
+  }
+
+  options = "--queue {rng.between(1, 3)} --read-every {rng.between(1, 5)}"
+  with_tool(() => {
+    write_file("random", file.written())
+    write_file("samples", stream_text(stream))
+    expect output_of("run --formulas random samples {options}") == expected
+  })
 }

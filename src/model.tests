@@ -43,7 +43,7 @@ pub fn toward(row: Int, column: Int, source: Int) -> (Int, Int) {
   (row + [-1, 0, 1, 0, 0][source - 1], column + [0, 1, 0, -1, 0][source - 1])
 }
 
-fn calculate(operation: Int, operands: [Int?]) -> Int? {
+pub fn calculate(operation: Int, operands: [Int?]) -> Int? {
   a = try operands[0]
   if operation == 11 {
     return operands[if a == 0 { 2 } else { 1 }]

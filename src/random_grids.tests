@@ -3,7 +3,7 @@
 import random { Rng }
 import ./model { Cell, Machine, Port, Timed }
 
-fn pick(edit rng: Rng, choices: [Int]) -> Int { choices[rng.below(choices.size)] }
+pub fn pick(edit rng: Rng, choices: [Int]) -> Int { choices[rng.below(choices.size)] }
 
 // A wild machine's feedback loops turn invalid within a few rows. A calm one never overflows or
 // lacks an operand, so its values still show a mistake after hundreds.
@@ -108,7 +108,7 @@ fn calm_cell(edit rng: Rng, machine: Machine, row: Int, column: Int, codes: [Int
   Cell { start: rng.between(-9, 9), words }
 }
 
-fn any_number(edit rng: Rng) -> Int {
+pub fn any_number(edit rng: Rng) -> Int {
   if rng.chance(0.9) { return rng.between(-9, 9) }
   pick(edit rng, [-1, 1]) * pick(edit rng, [8192, 32_768, 46_341, 1 << 30, (1 << 31) - 1])
 }
