@@ -8,6 +8,10 @@ import ./alu { Operation }
 import ./formulas { Formulas }
 import ./steps { Steps, Term }
 
+// Whether a step is computed as young as it can be, so that its result is delayed, or as old, so
+// that its operands are. Either can take far fewer cells than the other.
+pub type Timing = early | late
+
 pub type Argument =
   | constant(i16)  // The word's own.
   | result(Size)   // That job's.
@@ -41,10 +45,10 @@ data Usage { ages: List<Int> = [], jobs: List<Size> = [] }
 
 type Planner { steps: read Steps, usages: List<Usage>, depths: List<Int>, jobs: List<Job> = [] }
 
-pub fn plan(formulas: Formulas) -> Plan {
+pub fn plan(formulas: Formulas, timing: Timing) -> Plan {
   var planner = Planner {
     steps: formulas.steps,
-    usages: find_usages(formulas),
+    usages: find_usages(formulas, timing),
     depths: find_depths(formulas.steps),
   }
 
@@ -62,7 +66,7 @@ fn step_of(output: Term) -> Size {
   index
 }
 
-fn find_usages(formulas: Formulas) -> List<Usage> {
+fn find_usages(formulas: Formulas, timing: Timing) -> List<Usage> {
   var usages = List.filled(formulas.steps.list.size, Usage {})
   for output in formulas.outputs {
     index = step_of(output.term)
@@ -70,8 +74,8 @@ fn find_usages(formulas: Formulas) -> List<Usage> {
   }
 
   for index, step in reverse formulas.steps.list {
-    if usages[index].ages.is_empty() { continue }
-    age = step.reach
+    first_needed = usages[index].ages.min() else continue
+    age = if timing == :late and step.rule is :word(_, _) { first_needed } else { step.reach }
     usages[index].ages.push(age)
     usages[index].ages.sort()
     usages[index].ages.dedup()

@@ -1,5 +1,5 @@
-fn jobs_of(lines: Str) -> Text {
-  described = plan(formulas.parse("input a b\n{lines}")).jobs.map(job => match job.action {
+fn jobs_of(lines: Str, timing: Timing = :early) -> Text {
+  described = plan(formulas.parse("input a b\n{lines}"), timing).jobs.map(job => match job.action {
     :input(input) => "input {input}"
     :constant => "constant"
     :delay(source, rows) => "delay #{source} by {rows}"
@@ -36,4 +36,10 @@ test "a constant has its own job unless the word has room for it" {
   expect jobs_of("output y = mac(2, a, 3)") == "input 0; constant; mac 2 #0 #1"
   expect jobs_of("output y = mac(32768, a, 3)") == "input 0; constant; mac #1 #0 3"
   expect jobs_of("output y = select(1, 1, a)") == "input 0; constant; select #1 1 #0"
+}
+
+test "early timing delays a step's result, and late timing its operand" {
+  line = "output y = abs(a[-9]) + a"
+  expect jobs_of(line, :early) == "input 0; abs #0; delay #1 by 9; add #2 #0"
+  expect jobs_of(line, :late) == "input 0; delay #0 by 9; abs #1; add #2 #0"
 }

@@ -32,6 +32,8 @@ pub fn Schedule.rows(self) -> Int { max(@yard_rows + @lane_rows, @unused_inputs)
 
 pub fn Schedule.columns(self) -> Int { @borders.size - 1 }
 
+pub fn Schedule.area(self) -> Int { @rows() * @columns() }
+
 pub fn Schedule.position(self, lane: Int, column: Int) -> Position {
   Position { row: @yard_rows + lane, column }
 }
@@ -60,10 +62,12 @@ type Router {
   leaving: List<Occupant?> = [],
 }
 
-pub fn route(plan: Plan, yard_height: Height) -> Schedule {
+// Gives up as soon as the grid is larger than `max_area`.
+pub fn route(plan: Plan, yard_height: Height, max_area: Int) -> Schedule? {
   var router = Router(plan, yard_height)
   loop {
     router.add_column()
+    if router.schedule.area() > max_area { return none }
     if router.next_job() is none { break }
   }
 

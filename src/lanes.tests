@@ -1,10 +1,12 @@
 import ./formulas
 
-fn plan_of(text: Str) -> Plan { jobs.plan(formulas.parse(text)) }
+fn plan_of(text: Str) -> Plan { jobs.plan(formulas.parse(text), :early) }
+
+fn borders_for(plan: Plan) -> List<Lanes> { (route(plan, 2, 1000) else panic("it fits")).borders }
 
 // Each border's jobs from north to south, with a dot for a gap.
 fn borders_of(text: Str) -> List<Text> {
-  route(plan_of(text), 2).borders.map(border => {
+  borders_for(plan_of(text)).map(border => {
     border.map(content => if content is some(job) { "{job}" } else { "." }).join(" ")
   })
 }
@@ -34,7 +36,7 @@ test "values cross, a lane at a time, when each has to meet every other" {
   }
 
   plan = plan_of("input {names.join(" ")}\noutput y = {products.join(" + ")}")
-  borders = route(plan, 2).borders
+  borders = borders_for(plan)
   expect borders[borders.size - 1].has(plan.outputs[0])
   for column in 1..borders.size {
     for lane, content in borders[column] {

@@ -25,3 +25,27 @@ test "a layout has the ports in order, and names the cell of each value that has
 
     """
 }
+
+fn area_of(text: Str) -> Int {
+  (_, schedule) = find_smallest(formulas.parse(text), 10_000) else panic("it fits")
+  schedule.area()
+}
+
+test "a wide stencil is mostly the 2000 cells that hold its rows" {
+  expect area_of("input h\noutput y = h[-1000] + h[-1] + h[1] + h[1000] - 4*h") <= 3000
+}
+
+test "a filter takes a few cells for each term, whichever end it begins with" {
+  direction = each(1, -1)
+  terms = List.filled_by(50, i => "{i + 2}*a[{direction * i}]")
+  expect area_of("input a\noutput y = {terms.join(" + ")}") <= 50 * 12
+}
+
+test "formulas that need too many cells are refused" {
+  chain = formulas.parse("input a\noutput y = a + 1 + 2 + 3")
+  expect lay_out(chain, max_area: 3) succeeds
+  expect lay_out(chain, max_area: 2) fails FormulaError {
+    line_number: none,
+    message: "too large: the grid would have over 2 cells",
+  }
+}
