@@ -3,7 +3,7 @@
 import ./config { Position, Side }
 import ./formulas { Formulas }
 import ./jobs { Plan }
-import ./lanes { Lanes, Schedule }
+import ./lanes { Exit, Lanes, Schedule }
 import ./value { Value }
 import ./yard
 
@@ -23,6 +23,7 @@ type Drawing {
 pub fn draw(formulas: Formulas, plan: Plan, schedule: Schedule) -> Text {
   var drawing = Drawing { formulas, plan, schedule }
   for column in 0..schedule.columns() { drawing.add_column(column) }
+  for job, exit in schedule.exits { drawing.add_way_south(job, exit) }
 
   size = "grid {schedule.rows()} {schedule.columns()} period 2\n"
   "{size}{drawing.input_lines()}{drawing.output_lines()}{drawing.cell_lines()}"
@@ -98,11 +99,23 @@ fn Drawing.add_delay(edit self, delay: Size, end: Position, start: Value) {
   for link in yard.chain(delay, height, previous) {
     side = Side.all.first_where(side => link.position.neighbor(side) == previous)
       else panic("a chain is unbroken")
-    edit cell = @cell(link.position)
-    cell.words[link.phase] = "pass {side.name}"
-    cell.start = start
+    @add_relay(link.position, link.phase, side, start)
     previous = link.position
   }
+}
+
+fn Drawing.add_way_south(edit self, job: Size, exit: Exit) {
+  if exit.column == @schedule.columns() { return }
+  top = @schedule.position(exit.lane, exit.column)
+  for row in top.row + 1..@schedule.rows() {
+    @add_relay(Position { ..top, row }, (row - top.row) % 2, :north, @start_for(job))
+  }
+}
+
+fn Drawing.add_relay(edit self, position: Position, phase: Size, from: Side, start: Value) {
+  edit cell = @cell(position)
+  cell.words[phase] = "pass {from.name}"
+  cell.start = start
 }
 
 fn Drawing.input_lines(self) -> Text {
@@ -133,7 +146,12 @@ fn Drawing.output_lines(self) -> Text {
     exit = @schedule.exits[@plan.outputs[i]]
     rows_ahead = @formulas.steps.reach(output.term) else panic("an output mentions an input")
     row = @schedule.position(exit.lane, exit.column).row
-    lines.add("output {output.name} east {row} delay {2 * (exit.column + rows_ahead)}\n")
+    delay = 2 * (exit.column + rows_ahead)
+    if exit.column == @schedule.columns() {
+      lines.add("output {output.name} east {row} delay {delay}\n")
+    } else {
+      lines.add("output {output.name} south {exit.column} delay {delay + @schedule.rows() - row}\n")
+    }
   }
 
   lines

@@ -15,7 +15,8 @@ import ./yard { Height }
 // The job whose result is in each lane, from north to south.
 pub type Lanes = List<Size?>
 
-// Where an output's value leaves the lanes, which is as it would enter that column.
+// An output's value leaves the lanes as it enters this column, and goes straight south. After the
+// last column, it leaves by the east edge.
 pub data Exit { lane: Int, column: Int }
 
 pub data Schedule {
@@ -115,6 +116,7 @@ fn Router.next_job(edit self) -> Size? {
 
 fn Router.add_column(edit self) {
   @open_column()
+  if @next_job() is not none { @let_finished_output_leave() }
   if @arrival is some(arrival) and arrival.column == @schedule.columns() {
     if not @try_place(from_the_yard(arrival.job)) { panic("every value can still move south") }
   }
@@ -143,11 +145,21 @@ fn Router.open_column(edit self) {
   }
 }
 
+// Only the last lane has a clear way south.
+fn Router.let_finished_output_leave(edit self) {
+  lane = @last_lane() else return
+  if @leaving[lane] is some(last) and @readers[last.job] == [@plan.jobs.size] {
+    @schedule.exits[last.job] = Exit { lane, column: @schedule.columns() }
+    @leaving[lane] = none
+  }
+}
+
+fn Router.last_lane(self) -> Size? { @leaving.find_last_where(occupant => occupant is not none) }
+
 fn Router.close_column(edit self) {
-  last_lane =
-    @leaving.find_last_where(occupant => occupant is not none) else panic("an output is left")
-  @schedule.lane_rows = max(@schedule.lane_rows, last_lane + 1)
-  @schedule.borders.push(@leaving[..=last_lane].map(occupant => occupant?.job))
+  count = if @last_lane() is some(lane) { lane + 1 } else { 0 }
+  @schedule.lane_rows = max(@schedule.lane_rows, count)
+  @schedule.borders.push(@leaving[..count].map(occupant => occupant?.job))
 }
 
 fn from_the_yard(job: Size) -> Occupant { Occupant { job, first_lane: 0, last_lane: 0 } }

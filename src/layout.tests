@@ -49,3 +49,9 @@ test "formulas that need too many cells are refused" {
     message: "too large: the grid would have over 2 cells",
   }
 }
+
+test "an output that's finished leaves by the south edge, and frees its lane" {
+  outputs = List.filled_by(50, i => "output y{i} = a*{i}\n").join("")
+  expect area_of("input a\n{outputs}") <= 50 * 3
+  expect layout_of("input a\n{outputs}").contains("\noutput y0 south 1 delay 3\n")
+}
