@@ -1,5 +1,8 @@
 // Lays formulas out on the grid.
 
+import ./audit
+import ./config
+import ./dataflow { Dataflow }
 import ./drawing
 import ./formulas { FormulaError, Formulas }
 import ./jobs { Plan, Timing }
@@ -7,15 +10,20 @@ import ./lanes { Schedule }
 
 const yard_heights = [2, 3, 4, 8, 16, 32, 64, 128, 256, 512, 1024]
 
-// Returns the text of a configuration. `max_area` limits its rows × columns, and so the memory that
-// it takes to run.
-pub fn lay_out(formulas: Formulas, max_area: Int = 1_000_000) -> Text {
+// The text of a configuration, and what that loads as.
+pub data Layout { text: Text, flow: Dataflow }
+
+// `max_area` limits rows × columns, and so the memory that the layout takes to run.
+pub fn lay_out(formulas: Formulas, max_area: Int = 1_000_000) -> Layout {
   (plan, schedule) = find_smallest(formulas, max_area) else fail FormulaError {
     line_number: none,
     message: "too large: the grid would have over {max_area} cells",
   }
 
-  drawing.draw(formulas, plan, schedule)
+  text = drawing.draw(formulas, plan, schedule)
+  flow = Dataflow(config.parse(text))
+  if not audit.passes(flow, formulas) { panic("a layout computes its formulas") }
+  Layout { text, flow }
 }
 
 fn find_smallest(formulas: Formulas, max_area: Int) -> (Plan, Schedule)? {

@@ -1,4 +1,4 @@
-fn layout_of(text: Str) -> Text { lay_out(formulas.parse(text)) }
+fn layout_of(text: Str) -> Text { lay_out(formulas.parse(text)).text }
 
 test "a layout has the ports in order, and names the cell of each value that has one" {
   text = """

@@ -7,7 +7,7 @@ import ./config { ConfigError }
 import ./dataflow { Dataflow }
 import ./emulator { Emulator }
 import ./formulas { FormulaError }
-import ./layout
+import ./layout { Layout }
 import ./report
 import ./stream { BadLine }
 import ./timing { Count, OutOfTicks }
@@ -32,15 +32,10 @@ Run is cli.Cli { config as "CONFIG", samples as "SAMPLES" }
 
 fn load(file: cli.File) -> Dataflow { Dataflow(config.parse(io.read_text(file.path()))) }
 
-fn lay_out(file: cli.File) -> Text { layout.lay_out(formulas.parse(io.read_text(file.path()))) }
+fn lay_out(file: cli.File) -> Layout { layout.lay_out(formulas.parse(io.read_text(file.path()))) }
 
 fn run(options: Run) {
-  flow = if options.formulas {
-    Dataflow(config.parse(lay_out(options.config)))
-  } else {
-    load(options.config)
-  }
-
+  flow = if options.formulas { lay_out(options.config).flow } else { load(options.config) }
   var emulator = Emulator(flow, options.queue, options.read_every)
   stream.run(edit emulator, io.reader_or_stdin(options.samples?.path()), options.ticks)
 
@@ -56,7 +51,7 @@ fn main() -> u8 {
     match command {
       :run(options) => run(options)
       :words(file) => io.write_stdout(report.words(load(file).config))
-      :layout(file) => io.write_stdout(lay_out(file))
+      :layout(file) => io.write_stdout(lay_out(file).text)
     }
   } catch failure {
     return match failure {
