@@ -7,7 +7,7 @@ import ./value { Value }
 import ./word { Word }
 
 const max_period = 16
-const max_delay = 1_000_000
+pub const max_delay = 1_000_000
 
 // How many cycles a rotation takes. A cycle's position in its rotation is its phase.
 pub type Period = Int where 1 <= it <= max_period

@@ -20,13 +20,13 @@ type Drawing {
   cells: Map<Position, Cell> = Map(),
 }
 
-pub fn draw(formulas: Formulas, plan: Plan, schedule: Schedule) -> Text {
+pub fn draw(formulas: Formulas, plan: Plan, schedule: Schedule, delays: [Int]) -> Text {
   var drawing = Drawing { formulas, plan, schedule }
   for column in 0..schedule.columns() { drawing.add_column(column) }
   for job, exit in schedule.exits { drawing.add_way_south(job, exit) }
 
   size = "grid {schedule.rows()} {schedule.columns()} period 2\n"
-  "{size}{drawing.input_lines()}{drawing.output_lines()}{drawing.cell_lines()}"
+  "{size}{drawing.input_lines()}{drawing.output_lines(delays)}{drawing.cell_lines()}"
 }
 
 fn Drawing.cell(edit self, position: Position) -> edit Cell {
@@ -105,7 +105,7 @@ fn Drawing.add_delay(edit self, delay: Size, end: Position, start: Value) {
 }
 
 fn Drawing.add_way_south(edit self, job: Size, exit: Exit) {
-  if exit.column == @schedule.columns() { return }
+  if not @schedule.goes_south(exit) { return }
   top = @schedule.position(exit.lane, exit.column)
   for row in top.row + 1..@schedule.rows() {
     @add_relay(Position { ..top, row }, (row - top.row) % 2, :north, @start_for(job))
@@ -140,18 +140,13 @@ fn Drawing.input_lines(self) -> Text {
   lines
 }
 
-fn Drawing.output_lines(self) -> Text {
+fn Drawing.output_lines(self, delays: [Int]) -> Text {
   var lines = ""
   for i, output in @formulas.outputs {
     exit = @schedule.exits[@plan.outputs[i]]
-    rows_ahead = @formulas.steps.reach(output.term) else panic("an output mentions an input")
     row = @schedule.position(exit.lane, exit.column).row
-    delay = 2 * (exit.column + rows_ahead)
-    if exit.column == @schedule.columns() {
-      lines.add("output {output.name} east {row} delay {delay}\n")
-    } else {
-      lines.add("output {output.name} south {exit.column} delay {delay + @schedule.rows() - row}\n")
-    }
+    place = if @schedule.goes_south(exit) { "south {exit.column}" } else { "east {row}" }
+    lines.add("output {output.name} {place} delay {delays[i]}\n")
   }
 
   lines

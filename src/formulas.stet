@@ -98,7 +98,7 @@ fn Formulas.add_output(edit self, output: Definition) {
 
   // A result can't leave before some sample of its own row could reach it. So an output that uses
   // only earlier rows gets a route from its own, which it always passes over.
-  term = @steps.apply(:select, [:constant(1), output.term, @names[@inputs[0]].term])
+  term = @apply(:select, [:constant(1), output.term, @names[@inputs[0]].term])
   @outputs.push(Definition { ..output, term })
 }
 

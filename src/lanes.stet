@@ -39,6 +39,19 @@ pub fn Schedule.position(self, lane: Int, column: Int) -> Position {
   Position { row: @yard_rows + lane, column }
 }
 
+pub fn Schedule.goes_south(self, exit: Exit) -> Bool { exit.column < @columns() }
+
+// From the west edge to the exit's port.
+pub fn Schedule.cycles_to_leave(self, exit: Exit) -> Int {
+  rows_to_cross = if @goes_south(exit) {
+    @rows() - @position(exit.lane, exit.column).row
+  } else {
+    0
+  }
+
+  2 * exit.column + rows_to_cross
+}
+
 // A result that will leave the column, and the lanes in which it could do so.
 data Occupant { job: Size, first_lane: Int, last_lane: Int }
 

@@ -8,6 +8,10 @@ import ./formulas { FormulaError, Formulas }
 import ./jobs { Plan, Timing }
 import ./lanes { Schedule }
 
+// The grid runs on after the last row for its longest delay. A limit on rows × columns × delay
+// keeps that to seconds.
+const max_work = 20_000_000_000
+
 const yard_heights = [2, 3, 4, 8, 16, 32, 64, 128, 256, 512, 1024]
 
 // The text of a configuration, and what that loads as.
@@ -20,7 +24,7 @@ pub fn lay_out(formulas: Formulas, max_area: Int = 1_000_000) -> Layout {
     message: "too large: the grid would have over {max_area} cells",
   }
 
-  text = drawing.draw(formulas, plan, schedule)
+  text = drawing.draw(formulas, plan, schedule, find_delays(formulas, plan, schedule))
   flow = Dataflow(config.parse(text))
   if not audit.passes(flow, formulas) { panic("a layout computes its formulas") }
   Layout { text, flow }
@@ -38,4 +42,21 @@ fn find_smallest(formulas: Formulas, max_area: Int) -> (Plan, Schedule)? {
   }
 
   smallest
+}
+
+fn find_delays(formulas: Formulas, plan: Plan, schedule: Schedule) -> List<Int> {
+  limit = min(config.max_delay, max_work / schedule.area())
+  var delays = List<Int>()
+  for i, output in formulas.outputs {
+    rows_ahead = formulas.steps.reach(output.term) else panic("an output mentions an input")
+    delay = 2 * rows_ahead + schedule.cycles_to_leave(schedule.exits[plan.outputs[i]])
+    if delay > limit {
+      message = "too large: output {output.name} would have a delay of over {limit} cycles"
+      fail FormulaError { line_number: output.line_number, message }
+    }
+
+    delays.push(delay)
+  }
+
+  delays
 }

@@ -55,3 +55,12 @@ test "an output that's finished leaves by the south edge, and frees its lane" {
   expect area_of("input a\n{outputs}") <= 50 * 3
   expect layout_of("input a\n{outputs}").contains("\noutput y0 south 1 delay 3\n")
 }
+
+test "an output may look as far ahead as a delay can be declared" {
+  text = "input a0\n" + List.filled_by(499, i => "a{i + 1} = a{i}[1000]\n").join("")
+  expect layout_of("{text}output y = a499[999]").contains(" delay 1000000\n")
+  expect layout_of("{text}output y = a499[1000]") fails FormulaError {
+    line_number: some(501),
+    message: "too large: output y would have a delay of over 1000000 cycles",
+  }
+}

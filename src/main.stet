@@ -12,6 +12,8 @@ import ./report
 import ./stream { BadLine }
 import ./timing { Count, OutOfTicks }
 
+const max_formula_bytes = 10_000_000
+
 // Emulates a grid of reconfigurable arithmetic cells.
 type Command =
   | run(Run)                 // run a stream of samples through a configuration
@@ -32,7 +34,14 @@ Run is cli.Cli { config as "CONFIG", samples as "SAMPLES" }
 
 fn load(file: cli.File) -> Dataflow { Dataflow(config.parse(io.read_text(file.path()))) }
 
-fn lay_out(file: cli.File) -> Layout { layout.lay_out(formulas.parse(io.read_text(file.path()))) }
+fn lay_out(file: cli.File) -> Layout {
+  text = io.read_text(file.path(), max_formula_bytes) catch io.Error { reason: :too_large, .. } {
+    message = "too large: the file has over {max_formula_bytes} bytes"
+    fail FormulaError { line_number: none, message }
+  }
+
+  layout.lay_out(formulas.parse(text))
+}
 
 fn run(options: Run) {
   flow = if options.formulas { lay_out(options.config).flow } else { load(options.config) }
