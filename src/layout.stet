@@ -19,6 +19,8 @@ pub data Layout { text: Text, flow: Dataflow }
 
 // `max_area` limits rows × columns, and so the memory that the layout takes to run.
 pub fn lay_out(formulas: Formulas, max_area: Int = 1_000_000) -> Layout {
+  claim if succeeds { audit.computes(result.flow, formulas) }
+
   (plan, schedule) = find_smallest(formulas, max_area) else fail FormulaError {
     line_number: none,
     message: "too large: the grid would have over {max_area} cells",
