@@ -44,8 +44,6 @@ pub fn passes(flow: Dataflow, formulas: Formulas) -> Bool {
   }
 
   for i, tap in flow.taps {
-    invariant every j in 0..i { gives(flow, formulas.steps, j, formulas.outputs[j].term) }
-
     needed = term_behind(flow.config, tap, formulas.outputs[i].term)
     if duties.get(tap.source)?.term != needed { return false }
     proof output_gives_its_term(flow, formulas.steps, duties, i, formulas.outputs[i].term)

@@ -127,7 +127,5 @@ proof fn output_gives_its_term(
     }
   } by {
     duty_is_done(flow.config, steps, duties, rows, tap.source, row + first)
-    prove (row + first) * flow.config.period + tap.source.phase + 1
-      == emulator.leaving_cycle(flow, output, row)
   }
 }
