@@ -159,6 +159,13 @@ fn Drawing.cell_lines(self) -> Text {
     if definition.term is :step(index, _) { names.get_or_insert(index, []).push(name) }
   }
 
+  // An output that uses only earlier rows ends in a step of its own.
+  for output in @formulas.outputs {
+    if output.term != @formulas.names[output.name].term and output.term is :step(index, _) {
+      names.get_or_insert(index, []).push(output.name)
+    }
+  }
+
   var lines = ""
   for column in 0..@schedule.columns() {
     lines.add("\n")

@@ -64,3 +64,8 @@ test "an output may look as far ahead as a delay can be declared" {
     message: "too large: output y would have a delay of over 1000000 cycles",
   }
 }
+
+test "the select that's added for an output of earlier rows has its name" {
+  selects = layout_of("input a\noutput old = a[-2]").lines().filter(line => line.contains("select"))
+  expect selects.size == 1 and selects[0].ends_with("  # computes old")
+}
