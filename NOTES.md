@@ -3,6 +3,9 @@
 ## Open questions
 - "An output may use only earlier rows, or only later ones" is read as a permission, so `a[-2]` can
   be an output by itself. It can't forbid using both, since the wave formulas do. Is that right?
+- A file of under 200 operations can be too large, if it piles offsets on offsets: 70 lines like
+  `b = a[-1000] + a[1000]`, each on the one before, look 70,000 rows ahead. The time to run grows
+  with the square of that, so it's refused. Would you rather wait for it?
 
 ## Rules that must always hold
 1. A value moves at most one cell in a cycle.
@@ -57,4 +60,8 @@
 - A step on numbers alone is worked out beforehand. If it overflows it's invalid, and no mistake.
 - A name has no cell if it's only a number or some row of an input, or if no output needs it. Names
   for the same step share a cell.
+- An output that uses only earlier rows gets one more `select`, which passes over the first input,
+  since no delay may be shorter than the shortest route. Its cell has the output's name, and it
+  counts toward the limit on operations.
+- A file that has too many bytes or cells, or no output, is refused with no line number.
 - A file of formulas that isn't UTF-8 can't be read (exit 2), like a configuration.

@@ -8,10 +8,13 @@ stream of any length in fixed memory, and prints the results, their delay and ea
     tmp/grid run examples/wave.grid examples/swell.txt
     tmp/grid run examples/wave.grid examples/swell.txt --queue 1 --read-every 5 --ticks
     tmp/grid words examples/wave.grid
+    tmp/grid layout examples/wave.formulas
+    tmp/grid run --formulas examples/wave.formulas examples/swell.txt
 
 `run` prints results to standard output and its report to standard error. `words` lists each word's
-bits beside its meaning. Both exit with 1 for a mistake in a configuration or a stream, and with 2
-for a wrong option or a file that can't be read or written.
+bits beside its meaning. `layout` prints a configuration that computes a file of formulas, and
+`run --formulas` runs that one. All exit with 1 for a mistake in formulas, a configuration or a
+stream, and with 2 for a wrong option or a file that can't be read or written.
 
     $ printf '1000 24576 5000\n1000 24576 1000\n1000 16384 x\n' | tmp/grid run examples/breaking.grid
     1500 0
@@ -31,7 +34,8 @@ for a wrong option or a file that can't be read or written.
     1 1       40.0%     0.0%  60.0%          0
     all       45.0%     0.0%  55.0%          0
 
-examples/ has a step of the wave equation, breaking surf, and a buoy that needs feedback.
+examples/ has a step of the wave equation, by hand and as formulas, breaking surf, and a buoy that
+needs feedback.
 
 ## Configurations
 
@@ -77,6 +81,34 @@ Unused fields have to be 0. Write a word in hexadecimal, in binary (`0b…`) or 
 
 Numbers run from −2147483647 to 2147483647. A result is invalid if it's outside that range, or if an
 operand that it needs is invalid. `select` doesn't need the operand that it passes over.
+
+## Formulas
+
+    input now before
+    curve = now[-1] - 2*now + now[1]
+    output next = 2*now - before + scale(curve, 4096)
+
+A line is `input NAME...`, `NAME = FORMULA` or `output NAME = FORMULA`, and `#` begins a comment.
+The ports have those names, in that order. A name is an ASCII letter and then any letters, digits
+and underscores, other than `input`, `output` and the operations below. It's defined once, on an
+earlier line than any use, so there's no feedback. Each output has to mention an input.
+
+A formula has names, whole numbers up to 2147483647, parentheses, negation, `*`, `+` and `-`, and
+calls of `scale`, `mac`, `min`, `max`, `abs`, `less` and `select`. Each step gives just what its word
+would, so `a*b + c` is invalid when `a*b` overflows, and `0*a` is when `a` is. `NAME[K]` is a name's
+value K rows later, for K from −1000 to 1000. Inputs are invalid before the first row and after the
+last, and other names are worked out from them there too.
+
+A layout has period 2. The values of a row enter on the west, and move east side by side, a column
+in each rotation. In its other phase, a cell computes, or takes a value from the north or south.
+The top rows hold the constants that don't fit in a word, and a cell for each row that a value is
+kept back. A comment such as `# computes curve` marks a named value's cell. The formulas above take
+5 × 9 cells, and a five-point stencil on a sea 1000 points wide takes about 2,600.
+
+A file is refused as too large if it has over
+- 5,000 operations, 1,000 levels of parentheses and negations, or 10,000,000 bytes;
+- 1,000,000 cells (rows × columns) in its layout; or
+- 1,000,000 cycles in a delay, or 2 × 10^10 as rows × columns × delay.
 
 ## Streams and pauses
 
@@ -125,6 +157,13 @@ A library finds the feedback loops and the delays. So when a configuration is lo
 checks what the proofs need of them: that each value is computed before it's read, and that each
 delay ends in its output's phase. It panics if not. Indexes and counters are checked as it runs.
 
+Every layout is checked before it's printed or run. Its text is loaded as any configuration is, and
+src/audit.stet traces each output back to the inputs, and compares it with the formulas' steps. The
+program panics if they differ. The check itself is proved: if a layout passes, then for every
+stream, row n of the results has each output's value at row n, and is invalid just where the steps
+say. It's also proved that a step gives what its word would, even if it's shared or worked out
+beforehand. Reading the formulas into steps is only tested.
+
 ## What's only tested
 
 - That an undeclared delay is the shortest route, so that no later row has a part in its results;
@@ -139,11 +178,15 @@ delay ends in its output's phase. It panics if not. Indexes and counters are che
   `--ticks`, and the shallowest and deepest queues. test/long_delay.py does on eight million with
   the longest delay, and times them. All three need Linux's /proc.
 - That the time to load a grid is in step with its size (test/large_grids.py).
+- Reading formulas, with their precedence, offsets and mistakes.
+- That a layout is found and passes its check, is compact and always the same, and has the right
+  names and comments. test/large_formulas.py times large files, and ones that are too large.
 - The examples.
 
 Values, ticks, delays and usage are also compared with a plain version that runs tick by tick
 (src/model.tests). It shares no code with the emulator or the definition, so it checks the
 definition too. The random grids are up to 12 × 12, and run up to 600 rows in blocks of 256.
+Random formulas are run with pauses, and compared with a plain evaluator (src/random_formulas.tests).
 
 ## Speed
 
@@ -152,3 +195,7 @@ On one core, examples/wave.grid runs about 14 million rows a second. A 32 × 32 
 configured cell in each phase. An output also needs at least 12 bytes for each rotation that its
 results wait for the slowest output's, which adds up when there are thousands that are far apart.
 Beside a delay of 1000000 at period 1, each output with a short delay takes about 16 MB.
+
+Laying out 200 operations and running 3,000 rows takes under a second, or up to 5 s if most of their
+operands are hundreds of rows apart. The wide stencil takes 0.02 s. At the limits, a layout takes
+3 GB, or runs on for 6 s after the last row.
