@@ -94,10 +94,10 @@ and underscores, other than `input`, `output` and the operations below. It's def
 earlier line than any use, so there's no feedback. Each output has to mention an input.
 
 A formula has names, whole numbers up to 2147483647, parentheses, negation, `*`, `+` and `-`, and
-calls of `scale`, `mac`, `min`, `max`, `abs`, `less` and `select`. Each step gives just what its word
-would, so `a*b + c` is invalid when `a*b` overflows, and `0*a` is when `a` is. `NAME[K]` is a name's
-value K rows later, for K from −1000 to 1000. Inputs are invalid before the first row and after the
-last, and other names are worked out from them there too.
+calls of `scale`, `mac`, `min`, `max`, `abs`, `less` and `select`. Each step gives just what its
+word would, so `a*b + c` is invalid when `a*b` overflows, and `0*a` is when `a` is. `NAME[K]` is a
+name's value K rows later, for K from −1000 to 1000. Inputs are invalid before the first row and
+after the last, and other names are worked out from them there too.
 
 A layout has period 2. The values of a row enter on the west, and move east side by side, a column
 in each rotation. In its other phase, a cell computes, or takes a value from the north or south.
@@ -186,7 +186,8 @@ beforehand. Reading the formulas into steps is only tested.
 Values, ticks, delays and usage are also compared with a plain version that runs tick by tick
 (src/model.tests). It shares no code with the emulator or the definition, so it checks the
 definition too. The random grids are up to 12 × 12, and run up to 600 rows in blocks of 256.
-Random formulas are run with pauses, and compared with a plain evaluator (src/random_formulas.tests).
+Random formulas are run with pauses, and compared with a plain evaluator
+(src/random_formulas.tests).
 
 ## Speed
 
@@ -196,6 +197,6 @@ configured cell in each phase. An output also needs at least 12 bytes for each r
 results wait for the slowest output's, which adds up when there are thousands that are far apart.
 Beside a delay of 1000000 at period 1, each output with a short delay takes about 16 MB.
 
-Laying out 200 operations and running 3,000 rows takes under a second, or up to 5 s if most of their
+Laying out 200 operations and running 3,000 rows takes under a second, or up to 5 s if many of their
 operands are hundreds of rows apart. The wide stencil takes 0.02 s. At the limits, a layout takes
 3 GB, or runs on for 6 s after the last row.
