@@ -1,11 +1,9 @@
 # Notes
 
 ## Open questions
-- "An output may use only earlier rows, or only later ones" is read as a permission, so `a[-2]` can
-  be an output by itself. It can't forbid using both, since the wave formulas do. Is that right?
-- A file of under 200 operations can be too large, if it piles offsets on offsets: 70 lines like
-  `b = a[-1000] + a[1000]`, each on the one before, look 70,000 rows ahead. The time to run grows
-  with the square of that, so it's refused. Would you rather wait for it?
+- A ring begins with its last rows, so a piped stream has to be kept until it ends, and rule 6 rules
+  out memory. So a long one goes to a temporary file, which is the first file that `grid` writes.
+  Would you rather it were refused?
 
 ## Rules that must always hold
 1. A value moves at most one cell in a cycle.
@@ -21,6 +19,8 @@
 7. A layout computes exactly my formulas: row n of the results has each output's value at row n, and
    is invalid just where the formulas say, however the grid pauses.
 8. Whatever `layout` prints is an ordinary configuration, which `run` and `words` accept.
+9. With `--ring`, each of my rows gets just the results, values and ticks alike, that it would get
+   if I had added the ring's rows by hand. The added rows' results are never printed.
 
 ## Other rules
 - Row 0 is on the north edge, and column 0 on the west edge.
@@ -44,7 +44,13 @@
   left. Usage counts those cycles too. An empty stream runs none.
 - A cell is routing when a `pass` moves a valid value, computing when another operation has its
   operands, and idle when it holds or lacks one. The `all` line includes unconfigured cells.
-- A bad line ends the stream. The rows before it get their results, and there's no report.
+- A bad line ends the stream. The rows before it get their results, unless it's a ring, and there's
+  no report.
+- A ring runs nothing until its stream has ended, so a bad line is reported ahead of a run that
+  would last too long.
+- A ring stops with exit 2 if its temporary file can't be written. So it does if its file of samples
+  changes between the two readings, so that the added rows no longer fit, and then any results that
+  it has printed may be wrong.
 - A read that fails stops the run at once, with exit 2, so the rows that are still in the grid get
   no results.
 - Lines end with LF or CR LF, and the last needs neither. A configuration or a stream may begin with
@@ -56,6 +62,8 @@
 - A run that would last over 10^18 ticks stops with an error.
 - In formulas, white space may come between any two parts, as in `a [ - 1 ]`. A number may have
   leading zeros, but no `+` before it, even as an offset. Only a name takes an offset, and only one.
+- An output may use earlier rows, later ones or both.
+- A file of under 200 operations may be refused as too large, if it piles offsets on offsets.
 - An output mentions an input even if `select` always passes over it, as in `select(1, 5, a)`.
 - A step on numbers alone is worked out beforehand. If it overflows it's invalid, and no mistake.
 - A name has no cell if it's only a number or some row of an input, or if no output needs it. Names
