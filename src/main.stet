@@ -9,7 +9,8 @@ import ./emulator { Emulator }
 import ./formulas { FormulaError }
 import ./layout { Layout }
 import ./report
-import ./stream { BadLine }
+import ./row_reader { BadLine }
+import ./stream
 import ./timing { Count, OutOfTicks }
 
 const max_formula_bytes = 10_000_000
