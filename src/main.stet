@@ -9,6 +9,7 @@ import ./emulator { Emulator }
 import ./formulas { FormulaError }
 import ./layout { Layout }
 import ./report
+import ./ring { Margin }
 import ./row_reader { BadLine }
 import ./stream
 import ./timing { Count, OutOfTicks }
@@ -28,6 +29,7 @@ data Run {
   queue: Count = 2,          // how many results each output can hold
   read_every: Count = 1,     // read each output at most once in N ticks
   ticks: Bool,               // follow each result with the tick that it left in
+  ring: Margin?,             // join the ends: add the last N rows before, and the first N after
 }
 
 Command is cli.Cli
@@ -47,7 +49,8 @@ fn lay_out(file: cli.File) -> Layout {
 fn run(options: Run) {
   flow = if options.formulas { lay_out(options.config).flow } else { load(options.config) }
   var emulator = Emulator(flow, options.queue, options.read_every)
-  stream.run(edit emulator, io.reader_or_stdin(options.samples?.path()), options.ticks)
+  input = io.reader_or_stdin(options.samples?.path())
+  stream.run(edit emulator, input, options.ticks, options.ring)
 
   // The report is one of the run's outputs, so it's an error to lose it.
   if Stderr.write(report.run(emulator)) is :failed(reason) {

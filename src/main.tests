@@ -588,3 +588,75 @@ test "random formulas give what the model does, however the grid pauses" (seed: 
     expect output_of("run --formulas random samples {options}") == expected
   })
 }
+
+test "a ring gives the wave a result at every point, by hand or as formulas" with scenarios {
+  with_tool(() => {
+    write_file("by_hand", wave)
+    write_file("formulas", wave_formulas)
+    write_file("sea", "0 0\n400 300\n800 700\n400 500\n-200 0\n")
+    expect output_of("run --formulas --ring 1 formulas sea") == "50\n500\n700\n250\n-200\n"
+
+    write_file("late", "0 0\n400 300\n800 700\n400 500\n-200@30 0\n")
+    expect output_of("run --ticks --ring 1 by_hand late")
+      == "50@30\n500@32\n700@34\n250@36\n-200@38\n"
+  })
+}
+
+// A ring reads a file twice, and spools a pipe, so this tries both.
+fn run_ring(grid: [u8], options: Str, samples: Str) -> CommandResult {
+  write_file("grid", grid)
+  write_file("sea", samples)
+  outcome = run_command("run {options} grid sea")
+  expect run_command("run {options} grid", input: samples) == outcome
+  outcome
+}
+
+fn expect_ring(grid: [u8], options: Str, samples: Str, expected: Str) {
+  with_tool(() => {
+    outcome = run_ring(grid, options, samples)
+    expect outcome.exit_code == 0 and outcome.stdout == expected
+  })
+}
+
+test "a short ring goes round as often as it takes" with scenarios {
+  text = "input a\noutput back = a[-5]\noutput ahead = a[4]\noutput far = a[-1000] * 10 + a[1000]\n"
+  expect_ring(text, "--formulas --ring 10000", "1\n2\n3\n", "2 2 32\n3 3 13\n1 1 21\n")
+}
+
+test "a ring adds only rows, and beyond them the inputs are invalid" with scenarios {
+  text = "input a b\noutput p = a[-3]\noutput q = a[3]\noutput r = b[-1]\n"
+  samples = "\u{feff}# a b\r\n1 10\r\n2 20\r\n\r\n3 30\r\n4 40\r\n5 x\r\n\r\n# end"
+  expect_ring(text, "--formulas --ring 2", samples, "x 4 x\n4 5 10\n5 1 20\n1 2 30\n2 x 40\n")
+}
+
+test "feedback and pauses take in a ring's added rows" with scenarios {
+  total = "grid 1 1\ninput a west 0\noutput total east 0\ncell 0 0 start 0: add self west\n"
+  options = "--ticks --queue 1 --read-every 3 --ring 2"
+  expect_ring(total, options, "1\n10\n100", "111@5\n121@8\n221@11\n")
+}
+
+test "a stream with no rows gets none added" with scenarios {
+  with_tool(() => {
+    outcome = run_ring(wave_formulas, "--formulas --ring 3", each("# calm\n\n", ""))
+    expect outcome.exit_code == 0 and outcome.stdout == ""
+    expect outcome == run_command("run --formulas grid sea")
+  })
+}
+
+test "a ring with a bad line gets no results" with scenarios {
+  samples = "0 0\n1 1\n2 2\n# gap\n3 3\n4 4\n5\n6 6\n"
+  with_tool(() => {
+    expect run_ring(wave_formulas, "--formulas --ring 2", samples) == CommandResult {
+      exit_code: 1,
+      stderr: "grid: samples: line 7: expected one sample for each input\n",
+    }
+  })
+}
+
+test "a ring adds from 1 to 10000 rows" with scenarios {
+  margin = each("10001", "0", "-1", "1.5", "x", "''")
+  with_tool(() => {
+    outcome = run_ring(wave_formulas, "--formulas --ring {margin}", "0 0\n")
+    expect outcome.exit_code == 2 and outcome.stdout == "" and outcome.stderr.contains("--ring")
+  })
+}

@@ -33,6 +33,20 @@ pub fn RowReader.read_some<E>(edit self, handle: fn([Sample]) fails E) -> Bool {
   true
 }
 
+pub fn RowReader.each_row<E>(edit self, handle: fn([Sample]) fails E) {
+  while @read_some(handle) {}
+}
+
+pub fn RowReader.name(self) -> Str { @input.name }
+
+// A file can be read again, but a pipe or a terminal can't.
+pub fn RowReader.can_rewind(self) -> Bool { @input.size() is not none }
+
+pub fn RowReader.rewind(edit self) {
+  _ = @input.seek(0)
+  @line_number = 0
+}
+
 // It asks for a byte at a time, so that a short first line needn't wait for the next.
 fn skip_byte_order_mark(edit input: io.Reader) {
   for i, byte in byte_order_mark.bytes {
