@@ -660,3 +660,52 @@ test "a ring adds from 1 to 10000 rows" with scenarios {
     expect outcome.exit_code == 2 and outcome.stdout == "" and outcome.stderr.contains("--ring")
   })
 }
+
+// Adds a ring's rows as the ticket says to by hand: from the ends of enough copies of the stream.
+fn with_added_rows(stream: [List<Timed>], margin: Size) -> List<List<Timed>> {
+  var laps = List<List<Timed>>()
+  while laps.size < margin {
+    laps.append(stream.map(row => row.map(sample => Timed { number: sample.number, tick: 0 })))
+  }
+
+  laps.last_items(margin) + stream + laps.first_items(margin)
+}
+
+test "a ring's results, ticks and report are those of rows that are added by hand" (
+  seed: u64,
+  temper: Temper,
+  has_delays: Bool,
+) with scenarios {
+  set_time_limit(120s)
+  var rng = random.new(seed)
+  var machine = any_machine(edit rng, longest_side: 6, temper: temper)
+  if has_delays { declare_delays(edit rng, edit machine, 600) }
+
+  // Either may be the larger, and either may be over a block.
+  margin = rng.between(1, if rng.chance(0.7) { 6 } else { 300 })
+  size = rng.between(1, if rng.chance(0.7) { 6 } else { 300 })
+  stream = any_stream(edit rng, machine, size, temper)
+  options = "--ticks --queue {machine.depth} --read-every {machine.read_every}"
+  with_tool(() => {
+    outcome = run_ring(config_text(machine), "{options} --ring {margin}", stream_text(stream))
+    by_hand = run_command("run {options} grid", input: stream_text(with_added_rows(stream, margin)))
+    expect outcome.exit_code == 0 and outcome.stderr == by_hand.stderr
+    expect outcome.stdout.lines() == by_hand.stdout.lines()[margin..margin + size]
+  })
+}
+
+test "a ring that runs out of ticks prints only its own finished rows" with scenarios {
+  samples = "1 1\n2 2\n3 3\n4 4@1000000000000000000\n"
+  with_tool(() => {
+    expect run_ring(adder, "--ring 3", samples) == CommandResult {
+      exit_code: 1,
+      stdout: "2\n",
+      stderr: "grid: the run would last over 10^18 ticks\n",
+    }
+
+    expect run_ring(adder, "--ring 3", "{samples}5\n") == CommandResult {
+      exit_code: 1,
+      stderr: "grid: samples: line 5: expected one sample for each input\n",
+    }
+  })
+}

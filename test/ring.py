@@ -1,0 +1,100 @@
+#!/usr/bin/env python3
+"""Runs long rings through the built program, $PROGRAM, from real files and pipes."""
+import os
+import subprocess
+from concurrent.futures import ThreadPoolExecutor
+from pathlib import Path
+
+PIPE = subprocess.PIPE
+RUN = [os.environ["PROGRAM"], "run", "--formulas", "sides.formulas"]
+RING = [*RUN, "--ring", "10000"]
+
+# A lap is too long for a spool's buffer. Any number of laps in a ring give the same results each.
+ROWS = 100_000
+LAP = "".join(f"{n}\n" for n in range(ROWS)).encode()
+RESULTS = "".join(f"{(n - 1) % ROWS} {(n + 1) % ROWS}\n" for n in range(ROWS)).encode()
+
+Path("sides.formulas").write_text("input a\noutput back = a[-1]\noutput ahead = a[1]\n")
+Path("lap").write_bytes(LAP)
+os.mkdir("temp")
+os.environ["TMPDIR"] = os.path.abspath("temp")
+
+
+def run(command, samples=b"", **variables):
+    return subprocess.run(command, input=samples, capture_output=True, env=os.environ | variables)
+
+
+def expect_one_lap(outcome):
+    assert outcome.returncode == 0 and outcome.stdout == RESULTS, outcome.stderr
+
+
+def peak_kilobytes(laps, from_file):
+    Path("sea").write_bytes(LAP * laps)
+    command = [*RING, "sea" if from_file else "-"]
+    grid = subprocess.Popen(command, stdin=PIPE, stdout=PIPE, stderr=PIPE)
+    grid.stdin.write(b"" if from_file else LAP * laps)
+    grid.stdin.close()
+    for lap in range(laps):
+        # Until the last lap is read, the program is alive and waiting to write it.
+        with open(f"/proc/{grid.pid}/status") as status:
+            peak = next(int(line.split()[1]) for line in status if line.startswith("VmHWM"))
+        assert grid.stdout.read(len(RESULTS)) == RESULTS, f"lap {lap} is wrong"
+
+    assert grid.stdout.read() == b"", "there are too many results"
+    report = grid.stderr.read().decode()
+    assert grid.wait() == 0 and f"rows    {laps * ROWS + 20_000}," in report, report
+    return peak
+
+
+def check_fixed_memory():
+    for from_file in True, False:
+        short, long = peak_kilobytes(3, from_file), peak_kilobytes(40, from_file)
+        assert long - short < 1024, f"memory grew from {short} KB to {long} KB"
+
+
+def check_runs_at_once():
+    with ThreadPoolExecutor(8) as pool:
+        for outcome in pool.map(lambda _: run(RING, LAP), range(32)):
+            expect_one_lap(outcome)
+
+
+def check_late_bad_line():
+    outcome = run(RING, LAP * 3 + b"oops\n")
+    assert outcome.returncode == 1 and outcome.stdout == b"", outcome.stderr
+    assert b"line 300001:" in outcome.stderr, outcome.stderr
+
+
+def check_only_a_long_pipe_needs_a_temporary_file():
+    not_a_folder = os.path.abspath("sides.formulas")
+    expect_one_lap(run([*RING, "lap"], TMPDIR=not_a_folder))
+    assert run(RING, b"1\n2\n3\n", TMPDIR=not_a_folder).stdout == b"3 2\n1 3\n2 1\n"
+    outcome = run(RING, LAP, TMPDIR=not_a_folder)
+    assert outcome.returncode == 2 and outcome.stdout == b"", outcome.stderr
+
+
+def check_file_that_changes():
+    for last_line in b"12345\n", b"#####\n", b"oops!\n":
+        Path("sea").write_bytes(LAP * 5)
+        grid = subprocess.Popen([*RING, "sea"], stdout=PIPE, stderr=PIPE)
+        grid.stdout.read(1)  # The second reading has begun, and soon waits for this pipe.
+        with open("sea", "r+b") as sea:
+            sea.seek(-len(last_line), os.SEEK_END)
+            sea.write(last_line)
+        error = grid.communicate()[1]
+        assert grid.returncode == 2 and b"changed" in error, error
+
+
+def check_link_among_temporary_files():
+    os.symlink("../lap", "temp/link")
+    expect_one_lap(run([*RING, "temp/link"]))
+    assert run([*RUN, "temp/link"]).returncode == 0
+
+
+check_fixed_memory()
+check_runs_at_once()
+check_late_bad_line()
+assert os.listdir("temp") == [], "a temporary file was left behind"
+
+check_only_a_long_pipe_needs_a_temporary_file()
+check_file_that_changes()
+check_link_among_temporary_files()
