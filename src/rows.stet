@@ -20,7 +20,7 @@ pub table RowError | message: LogLine {
 pub fn max_line_bytes(input_count: Size) -> Int { 65_536 + 64 * input_count }
 
 // Fills `row` from the line. Returns false if the line is blank or just a comment.
-pub fn parse(line: [u8], edit row: [Sample]) -> Bool {
+pub inline fn parse(line: [u8], edit row: [Sample]) -> Bool {
   limit = max_line_bytes(row.size)
   (samples, comment) = line.first_items(limit).cut('#')
 
@@ -54,7 +54,7 @@ fn parse_value(text: [u8]) -> Value? {
 
 fn parse_tick(digits: [u8]) -> Tick? { Tick.of(try digits.parse_digits(10)) }
 
-pub fn write(edit out: List<u8>, row: [Sample], with_ticks: Bool) {
+pub inline fn write(edit out: List<u8>, row: [Sample], with_ticks: Bool) {
   for i, sample in row {
     if i > 0 { out.push(' ') }
     if sample.value.is_valid() { out.extend_number(Int(sample.value), 10) } else { out.push('x') }

@@ -60,8 +60,9 @@ pub fn run(edit emulator: Emulator, take input: io.Reader, with_ticks: Bool, rin
   if bad_line is some(e) { fail e }
 }
 
+// It's faster not to share `feed_row`, since `add_row` is then compiled into this loop.
 fn feed(edit emulator: Emulator, take reader: RowReader, edit printer: Printer) {
-  while reader.read_some(row => feed_row(edit emulator, row, edit printer)) {
+  while reader.read_some(row => emulator.add_row(row, results => printer.add(results))) {
     // The next read may wait, and finished results shouldn't wait with it.
     print_finished_rows(edit emulator, edit printer)
   }
