@@ -75,6 +75,8 @@ fn feed_ring(
   margin: Margin,
   edit printer: Printer,
 ) {
+  claim if fails BadLine(_) { emulator.rows == old emulator.rows }
+
   var ring = Ring(margin)
   var spool = if reader.can_rewind() { none } else { Spool(emulator.flow.config.inputs.size) }
   reader.each_row(row => {
@@ -106,7 +108,7 @@ fn read_again<E>(take reader: RowReader, expected: Ring, handle: fn([Sample]) fa
     fail changed
   }
 
-  if ring != expected { fail changed }
+  if ring.size != expected.size or not ring.has_same_ends(expected) { fail changed }
 }
 
 fn feed_row(edit emulator: Emulator, row: [Sample], edit printer: Printer) {
