@@ -123,6 +123,40 @@ In each **tick** of the emulated clock, the whole grid either runs a cycle or pa
 
 `--ticks` marks each result with the tick that it left in, so it can be piped into another grid.
 
+## A periodic sea
+
+Each step of the wave formulas turns a point at each end into `x`, since it lacks a neighbor.
+`run --ring N` joins the ends, for formulas and configurations alike. These formulas look one row
+each way, so N = 1 is enough:
+
+    $ printf '0 0\n400 300\n800 700\n400 500\n-200 0\n' > tmp/sea
+    $ tmp/grid run --formulas --ring 1 examples/wave.formulas tmp/sea 2> tmp/report
+    50
+    500
+    700
+    250
+    -200
+
+Without `--ring`, the first and last would be `x`. With it, 50 steps lose no point:
+
+    for step in $(seq 50); do
+      tmp/grid run --formulas --ring 1 examples/wave.formulas tmp/sea > tmp/next 2> tmp/report
+      cut -d ' ' -f 1 tmp/sea > tmp/now
+      paste -d ' ' tmp/next tmp/now > tmp/sea
+    done
+
+N is from 1 to 10000. The grid is given your last N rows, then all of yours, and then your first N.
+With fewer than N, it goes round as often as it takes, and a stream with no rows gets none added.
+An added row has no `@` marks, so it's never late. Beyond the added rows the inputs are invalid, so
+an N that's too small still leaves an `x`.
+
+Only your own rows' results are printed, but ticks, pauses, feedback and the report take in the
+added rows too. Nothing runs until the stream has ended, and a bad line means no results at all.
+
+Memory is still fixed, since a file is read twice. A pipe can't be, so its samples are kept, at 12
+bytes each. Past a megabyte they go to a temporary file, which has no name and goes when the run
+ends. It's made in a folder grid-spool, which is there for a moment in $TMPDIR, or else in /tmp.
+
 ## What's proved
 
 src/machine.stet defines the processor a cycle at a time: which word a cell runs, and which
@@ -151,6 +185,11 @@ rows of results that it has ready for printing. They take an undeclared delay as
 They're about calls that succeed: that a sound grid is accepted, and that its run ends without a
 panic or an error, is only tested.
 
+For `--ring N`, it's proved that each row that's worked out for adding has the values that would be
+there if the stream went round forever, and is never late. A ring keeps at most N rows from each end
+for that. If it reports a bad line, the grid has been given no rows. Giving the grid the rows in
+order, and printing just your own results, are only tested.
+
 ## What's checked at run time
 
 A library finds the feedback loops and the delays. So when a configuration is loaded, the program
@@ -177,6 +216,9 @@ beforehand. Reading the formulas into steps is only tested.
   test/fixed_memory.py does on two million each for feedback, period 16, outputs that are far apart,
   `--ticks`, and the shallowest and deepest queues. test/long_delay.py does on eight million with
   the longest delay, and times them. All three need Linux's /proc.
+- That a ring's results, ticks and report are those of rows added by hand, on random grids, from a
+  file and a pipe. test/ring.py measures its memory on four million rows, with /proc too. It also
+  tries its temporary file, several runs at once, and a file that changes.
 - That the time to load a grid is in step with its size (test/large_grids.py).
 - Reading formulas, with their precedence, offsets and mistakes.
 - That a layout is found and passes its check, is compact and always the same, and has the right
@@ -196,6 +238,9 @@ On one core, examples/wave.grid runs about 14 million rows a second. A 32 × 32 
 configured cell in each phase. An output also needs at least 12 bytes for each rotation that its
 results wait for the slowest output's, which adds up when there are thousands that are far apart.
 Beside a delay of 1000000 at period 1, each output with a short delay takes about 16 MB.
+
+With `--ring`, a long stream through wave.grid takes about half as long again. A ring's ends take
+about 17 bytes × N for each input, or half that from a pipe: 170 MB for 1,000 inputs at N = 10000.
 
 Laying out 200 operations and running 3,000 rows takes under a second, or up to 5 s if many of their
 operands are hundreds of rows apart. The wide stencil takes 0.02 s. At the limits, a layout takes
