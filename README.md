@@ -160,8 +160,9 @@ ends. It's made in a folder grid-spool, which is there for a moment in $TMPDIR, 
 ## What's proved
 
 src/machine.stet defines the processor a cycle at a time: which word a cell runs, and which
-neighbor, port or constant each source means. The emulator computes 256 rotations at a time, and is
-proved against that definition, for every grid, declared delay, stream and queue setting.
+neighbor, port or constant each source means. The emulator computes a block of 256 rotations at a
+time, and is proved against that definition, for every grid, declared delay, stream and queue
+setting.
 
 - An operation's result is valid exactly when the operands that it needs are valid and the answer
   fits. A valid result is the true answer, and wouldn't change if a missing operand were supplied.
@@ -176,19 +177,25 @@ proved against that definition, for every grid, declared delay, stream and queue
   outputs that are due in it have room. It waits for no other port.
 - A result leaves in the cycle that's its output's delay after its row began. Only pauses make its
   tick any later, and the ticks that ran and paused add up to the clock.
-- Results don't pile up. Between rows, those that wait for the rest of their row are limited by the
-  longest delay and one block, and finished ones that are still kept by an eighth of that delay.
-  Computing a block allocates no memory.
+- Results don't pile up, however long the stream is. Between rows, an output keeps at most one result
+  for each rotation of the longest delay, plus an eighth as many again, plus one block's results.
+- Computing a block allocates no memory.
 
-The proofs begin at a parsed configuration and the rows that the emulator is given, and end at the
-rows of results that it has ready for printing. They take an undeclared delay as it was found.
-They're about calls that succeed: that a sound grid is accepted, and that its run ends without a
-panic or an error, is only tested.
+With `--ring N`:
+- The rows that are worked out for adding are the last N and the first N, going round as often as it
+  takes. They have the same values as the rows that they copy, and are never late.
+- At most N rows from each end are kept to work them out.
+- If a bad line is reported, the grid has been given no rows.
 
-For `--ring N`, it's proved that each row that's worked out for adding has the values that would be
-there if the stream went round forever, and is never late. A ring keeps at most N rows from each end
-for that. If it reports a bad line, the grid has been given no rows. Giving the grid the rows in
-order, and printing just your own results, are only tested.
+The rest of a ring is only tested: that it sees each of your rows, that they come back unchanged
+from the temporary file or the second reading, that the grid gets every row in order, and that just
+your own results are printed. So it isn't proved that a ring gives the same results as rows that you
+add by hand.
+
+The proofs begin once the configuration and the rows have been read, and end before the results are
+printed. Where an output declares no delay, they use the one that the program found, and don't show
+that it's the shortest. They're about runs that succeed: that a sound grid is accepted, and that its
+run ends without a panic or an error, is only tested.
 
 ## What's checked at run time
 
@@ -198,10 +205,11 @@ delay ends in its output's phase. It panics if not. Indexes and counters are che
 
 Every layout is checked before it's printed or run. Its text is loaded as any configuration is, and
 src/audit.stet traces each output back to the inputs, and compares it with the formulas' steps. The
-program panics if they differ. The check itself is proved: if a layout passes, then for every
-stream, row n of the results has each output's value at row n, and is invalid just where the steps
-say. It's also proved that a step gives what its word would, even if it's shared or worked out
-beforehand. Reading the formulas into steps is only tested.
+program panics if they differ. A step is one operation of a formula, such as an addition. The check
+itself is proved: if a layout passes, then for every stream, row n of the results has each output's
+value at row n, and is invalid just where the steps say. It's also proved that a step gives what its
+word would, even if it's shared or worked out beforehand. That the steps are the formulas that you
+wrote, with the right names and offsets, is only tested.
 
 ## What's only tested
 
