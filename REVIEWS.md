@@ -59,3 +59,55 @@ I found no wrong value or tick from `grid` itself. There are three bugs around i
   a temporary file that can't grow, and up to 100 runs at once.
 - Large formulas: 300,000 outputs, 999,999 inputs, 40 wide stencils in a ring of 10000, and 100 wave
   steps in one file. Each ran or was refused within about 5 s.
+
+## 2027-01-08, a second review, of commit bfee331
+
+The code hasn't changed since the review above, so its bugs and questions stand. I found no wrong
+value, tick or report, and no panic. There's one more bug, which takes a very unusual file.
+
+### Bug
+
+**4. Some files that are within the limits take minutes to run one row.**
+- Input: `echo 1 | grid run --formulas F`, where F is what this prints. It has no operations, and
+  its layout is one cell.
+
+      print("input a0")
+      for i in range(499): print(f"a{i+1} = a{i}[1000]")
+      print("output far = a499")
+      for i in range(100000): print(f"output y{i} = a0")
+
+- Right answer: the results within seconds, or a refusal. README.md says that at the limits a layout
+  "runs on for 6 s after the last row". The ticket on formulas says that a file that's too large may
+  be refused, but never hangs.
+- What happened: it took 368 s, and exited with 0. `grid layout F` takes 0.1 s. With 5,000 of the
+  last outputs it took 11 s. With none of them, but 19,999 unused inputs, it took about 80 s.
+- One input and one output can be slow too. A chain of 4,999 steps such as `b1 = min(b0, 100000)`,
+  each with its own number, and then 490 of those offsets, took 22 to 27 s.
+- Real wave formulas were fine: 50 steps on a sea 1000 points wide took 7 s, and 60 were refused. So
+  the owner may prefer just to correct README.md.
+
+### For the owner to decide
+- Nothing limits the memory for results that wait for a long delay, though README.md gives its cost.
+  One cell with 100 outputs, and one more with `delay 1000000`, took 1.4 GB on 1,100,000 rows. A
+  short trial takes little, so with a few thousand outputs it's only a long run that would run out.
+  Should such a configuration get a warning, or be refused?
+- If a grid that's piped into a ring meets a bad line, the ring joins the rows that it got. With
+  samples `1`, `2`, `3`, `4o`, `5`, the second grid took 3 as the row before 1. The first reports the
+  line, but the pipeline exits with 0, and `2> tmp/report` would hide the message. Should README.md
+  advise `set -o pipefail` where it suggests piping?
+
+### What I tried
+- The whole report, on 14,720 random grids with periods up to 16, against my own model: usage,
+  overflows, both kinds of pause and shortest delays, as well as values and ticks. Also `words` on
+  each, with words in all three forms, and ports with names such as `phase` and `delay`. All agreed.
+- 10,814 random files of 30 to 200 operations, with up to 30 inputs, numbers too large for a word,
+  and unpiled offsets up to ±1000. None was refused or took 3 s, and all agreed with my evaluator on
+  up to 150 rows.
+- About 87,000 damaged or cut configurations, formulas and streams, with huge numbers, control
+  characters and Unicode. None panicked or hung.
+- A layout of 909,779 cells through `words` and `run`, which took 2.6 GB.
+- Six long runs without `--ring`, against a build from before that ticket. The output was the same,
+  and the times were within this machine's noise.
+- Odd file names, a configuration from a pipe, samples from /proc, a folder, closed input, a removed
+  working folder and an empty environment. Non-blocking pipes and sockets, a byte at a time, with
+  the program stopped and continued. Interrupts while it waits for input.
