@@ -1,6 +1,7 @@
 #!/usr/bin/env python3
 """Runs README.md's loop of time steps, just as it's shown there, with $PROGRAM as tmp/grid."""
 import os
+import random
 import re
 import subprocess
 from pathlib import Path
@@ -10,6 +11,8 @@ BLOCKS = re.findall(r"(?:^    .*\n)+", (PROJECT / "README.md").read_text("utf-8"
 [LOOP] = [block for block in BLOCKS if "for step in" in block]
 SEA = Path("tmp/sea")
 PLAIN = "0 0\n400 300\n800 700\n400 500\n-200 -100\n"
+STEPS = 50
+rng = random.Random(1)
 
 os.mkdir("tmp")
 os.symlink(os.environ["PROGRAM"], "tmp/grid")
@@ -31,6 +34,35 @@ def total_height(sea):
     return sum(int(line.split()[0]) for line in sea.splitlines())
 
 
+def any_rows():
+    """Both columns have the same total."""
+    now = [rng.randint(-999, 999) for _ in range(rng.randint(1, 12))]
+    before = [rng.randint(-999, 999) for _ in now[1:]]
+    return list(zip(now, [*before, sum(now) - sum(before)]))
+
+
+def after_steps(rows, steps):
+    for _ in range(steps):
+        flux = [(ahead[0] - row[0] + 2) // 4 for row, ahead in zip(rows, rows[1:] + rows[:1])]
+        rows = [(2 * now - old + flux[i] - flux[i - 1], now) for i, (now, old) in enumerate(rows)]
+    return rows
+
+
+def plain_text(rows):
+    return "".join(f"{now} {before}\n" for now, before in rows)
+
+
+def any_text(rows):
+    """Writes the rows in any of the ways that `run` accepts."""
+    text = rng.choice(["", "\ufeff"])
+    for row in rows:
+        samples = [rng.choice(["{}", "{:+}", "{:06}", "{}@9"]).format(number) for number in row]
+        text += rng.choice(["", " ", "\t", "\n", " \r\n", "# now before\n"])
+        text += rng.choice([" ", "   ", "\t"]).join(samples)
+        text += rng.choice(["", " ", "# 1 2", " # crest"]) + rng.choice(["\n", "\r\n"])
+    return rng.choice([text, text.rstrip()])
+
+
 def check_comment():
     assert after_loop("# now before\n" + PLAIN) == after_loop(PLAIN), "a comment changed the sea"
 
@@ -47,6 +79,35 @@ def check_total():
     assert total == 1400, f"the heights total {total}"
 
 
+def check_any_sea():
+    for _ in range(30):
+        rows = any_rows()
+        text = any_text(rows)
+        sea = after_loop(text)
+        assert sea == plain_text(after_steps(rows, STEPS)), f"{text!r} became {sea!r}"
+        assert total_height(sea) == total_height(plain_text(rows)), f"{text!r} changed its total"
+
+
+def check_any_step_that_fails():
+    for step, code in (1, 1), (2, 2), (17, 101), (STEPS, 2):
+        # In that step alone, this stand-in fails after a row of results.
+        Path("steps").write_text("")
+        os.remove("tmp/grid")
+        Path("tmp/grid").write_text(f"""#!/bin/sh
+            echo >> steps
+            [ $(wc -l < steps) -eq {step} ] || exec "$PROGRAM" "$@"
+            echo 1 2; echo it broke >&2; exit {code}
+        """)
+        os.chmod("tmp/grid", 0o755)
+
+        rows = any_rows()
+        outcome = run_loop(plain_text(rows))
+        assert SEA.read_text() == plain_text(after_steps(rows, step - 1)), f"step {step} spoiled it"
+        assert (outcome.returncode, outcome.stderr) == (1, "it broke\n"), outcome
+
+
 check_comment()
 check_typo()
 check_total()
+check_any_sea()
+check_any_step_that_fails()
