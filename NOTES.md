@@ -21,6 +21,8 @@
 8. Whatever `layout` prints is an ordinary configuration, which `run` and `words` accept.
 9. With `--ring`, each of my rows gets just the results, values and ticks alike, that it would get
    if I had added the ring's rows by hand. The added rows' results are never printed.
+10. README.md's loop, run as it's shown, never loses my sea, and keeps the total height when both
+    columns begin with the same total and no value is invalid.
 
 ## Other rules
 - Row 0 is on the north edge, and column 0 on the west edge.

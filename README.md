@@ -34,8 +34,8 @@ stream, and with 2 for a wrong option or a file that can't be read or written.
     1 1       40.0%     0.0%  60.0%          0
     all       45.0%     0.0%  55.0%          0
 
-examples/ has a step of the wave equation, by hand and as formulas, breaking surf, and a buoy that
-needs feedback.
+examples/ has a step of the wave equation, by hand and as formulas in two forms, breaking surf, and
+a buoy that needs feedback.
 
 ## Configurations
 
@@ -129,21 +129,37 @@ Each step of the wave formulas turns a point at each end into `x`, since it lack
 `run --ring N` joins the ends, for formulas and configurations alike. These formulas look one row
 each way, so N = 1 is enough:
 
-    $ printf '0 0\n400 300\n800 700\n400 500\n-200 0\n' > tmp/sea
+    $ printf '0 0\n400 300\n800 700\n400 500\n-200 -100\n' > tmp/sea
     $ tmp/grid run --formulas --ring 1 examples/wave.formulas tmp/sea 2> tmp/report
     50
     500
     700
     250
-    -200
+    -100
 
 Without `--ring`, the first and last would be `x`. With it, 50 steps lose no point:
 
-    for step in $(seq 50); do
-      tmp/grid run --formulas --ring 1 examples/wave.formulas tmp/sea > tmp/next 2> tmp/report
-      cut -d ' ' -f 1 tmp/sea > tmp/now
-      paste -d ' ' tmp/next tmp/now > tmp/sea
-    done
+    (
+      for step in $(seq 50); do
+        report=$(tmp/grid run --formulas --ring 1 examples/flux.formulas tmp/sea 2>&1 > tmp/next) ||
+          { printf '%s\n' "$report" >&2; exit 1; }
+        mv tmp/next tmp/sea || exit 1
+      done
+    )
+
+examples/flux.formulas prints both columns of the next sea, as plain rows with no comments. If a
+step fails, the loop shows the message and stops, with the sea as it was before that step. The
+parentheses keep `exit` from closing your shell.
+
+    input now before
+    flux = scale(now[1] - now, 4096)
+    output next = 2*now - before + flux - flux[-1]
+    output previous = now
+
+The loop uses this form because it keeps the total height. `scale` rounds halves up, and
+wave.formulas rounds each point's change by itself, so it would raise this sea's total from 1400 to
+2099 in 50 steps, and to 76768 in 500. Here each flux is rounded once, and what one point gains, the
+next one loses. So if both columns begin with the same total and no value is invalid, it stays.
 
 N is from 1 to 10000. The grid is given your last N rows, then all of yours, and then your first N.
 With fewer than N, it goes round as often as it takes, and a stream with no rows gets none added.
@@ -231,7 +247,7 @@ wrote, with the right names and offsets, is only tested.
 - Reading formulas, with their precedence, offsets and mistakes.
 - That a layout is found and passes its check, is compact and always the same, and has the right
   names and comments. test/large_formulas.py times large files, and ones that are too large.
-- The examples.
+- The examples, and the loop of 50 steps, which test/readme_loop.py runs just as it's shown above.
 
 Values, ticks, delays and usage are also compared with a plain version that runs tick by tick
 (src/model.tests). It shares no code with the emulator or the definition, so it checks the

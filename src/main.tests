@@ -618,6 +618,27 @@ fn expect_ring(grid: [u8], options: Str, samples: Str, expected: Str) {
   })
 }
 
+const flux_formulas: [u8] = embed "../examples/flux.formulas"
+
+test "the flux example gives the next sea as plain rows, or none after a typo" with scenarios {
+  sea = "# now before\n   0    0\n400\t300\n\n 800  700 # the crest\n400@9 500\r\n-200 -100\n"
+  with_tool(() => {
+    next = run_ring(flux_formulas, "--formulas --ring 1", sea)
+    expect next.exit_code == 0 and next.stdout == "50 0\n500 400\n700 800\n250 400\n-100 -200\n"
+
+    typo = run_ring(flux_formulas, "--formulas --ring 1", sea.replace("800", "8o0"))
+    expect typo.exit_code == 1 and typo.stdout == "" and typo.stderr.contains("line 5:")
+  })
+}
+
+test "the flux example keeps a total that the wave formulas round up" with scenarios {
+  sea = "2 2\n0 0\n0 0\n0 0\n"
+  with_tool(() => {
+    expect run_ring(flux_formulas, "--formulas --ring 1", sea).stdout == "1 2\n0 0\n0 0\n1 0\n"
+    expect run_ring(wave_formulas, "--formulas --ring 1", sea).stdout == "1\n1\n0\n1\n"
+  })
+}
+
 test "a short ring goes round as often as it takes" with scenarios {
   text = "input a\noutput back = a[-5]\noutput ahead = a[4]\noutput far = a[-1000] * 10 + a[1000]\n"
   expect_ring(text, "--formulas --ring 10000", "1\n2\n3\n", "2 2 32\n3 3 13\n1 1 21\n")
