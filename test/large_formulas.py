@@ -20,7 +20,7 @@ def grid(arguments, formulas, samples=""):
         file.write(formulas)
     command = [os.environ["PROGRAM"], *arguments, "large.formulas"]
     before = cpu_seconds()
-    run = subprocess.run(command, input=samples, capture_output=True, text=True)
+    run = subprocess.run(command, input=samples, capture_output=True, text=True, timeout=120)
     seconds = cpu_seconds() - before
     assert seconds < ALLOWED_SECONDS, f"it took {seconds:.0f} s"
     return run
@@ -100,7 +100,23 @@ def limits():
     expect_refusal(f"input a0\n{earlier}", "operations")
 
 
+def far_ahead(offsets, inputs, outputs):
+    """Piles up offsets for the output y, and then adds more ports."""
+    return (
+        chain("{a}[1000]", offsets)
+        + "".join(f"input unused{n}\n" for n in range(inputs))
+        + "".join(f"output y{n} = a0\n" for n in range(outputs))
+    )
+
+
+def many_ports_beside_a_long_delay():
+    for inputs, outputs in (0, 20_000), (19_999, 0):
+        expect_refusal(far_ahead(499, inputs, outputs), "too large")
+    expect_results(far_ahead(499, 0, 2), [[1, 2]], [[None, None], [1, 2], [1, 2]])
+
+
 stencil()
 scattered_rows()
 tangle()
 limits()
+many_ports_beside_a_long_delay()
