@@ -115,8 +115,36 @@ def many_ports_beside_a_long_delay():
     expect_results(far_ahead(499, 0, 2), [[1, 2]], [[None, None], [1, 2], [1, 2]])
 
 
+def any_ports_beside_their_longest_delay():
+    """Whatever the limit is, a file that's near it has to run within seconds."""
+    for ports in 3_000, 20_000, 100_000:
+        for inputs in 0, rng.randrange(ports), ports:
+            outputs, offsets = ports - inputs, 499
+            while True:
+                formulas = far_ahead(offsets, inputs, outputs)
+                run = grid(["run", "--formulas"], formulas, "7" + " 0" * inputs)
+                if run.returncode == 0:
+                    break
+                assert (run.returncode, run.stdout) == (1, "") and offsets > 1, run.stderr
+                expect_refusal(formulas, "too large")
+                offsets //= 2
+            assert run.stdout == "x" + " 7" * outputs + "\n", "the results are wrong"
+
+
+def fifty_wave_steps():
+    """They're near the limits on a sea 1000 points wide, and have to stay within them."""
+    formulas = "input h0 h1\n"
+    for n in range(1, 51):
+        curve = "h[-1000] + h[-1] + h[1] + h[1000] - 4*h".replace("h", f"h{n}")
+        formulas += f"h{n + 1} = 2*h{n} - h{n - 1} + scale({curve}, 4096)\n"
+    run = grid(["layout"], formulas + "output y = h51")
+    assert run.returncode == 0, run.stderr
+
+
 stencil()
 scattered_rows()
 tangle()
 limits()
 many_ports_beside_a_long_delay()
+any_ports_beside_their_longest_delay()
+fifty_wave_steps()
