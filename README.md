@@ -107,8 +107,9 @@ kept back. A comment such as `# computes curve` marks a named value's cell. The 
 
 A file is refused as too large if it has over
 - 5,000 operations, 1,000 levels of parentheses and negations, or 10,000,000 bytes;
-- 1,000,000 cells (rows × columns) in its layout; or
-- 1,000,000 cycles in a delay, or 2 × 10^10 as rows × columns × delay.
+- 1,000,000 cells (rows × columns) in its layout;
+- 1,000,000 cycles in a delay, or 2 × 10^10 as rows × columns × delay; or
+- 10^9 as (inputs + outputs) × its longest delay, where unused inputs count too.
 
 ## Streams and pauses
 
@@ -267,5 +268,11 @@ With `--ring`, a long stream through wave.grid takes about half as long again. A
 about 17 bytes × N for each input, or half that from a pipe: 170 MB for 1,000 inputs at N = 10000.
 
 Laying out 200 operations and running 3,000 rows takes under a second, or up to 5 s if many of their
-operands are hundreds of rows apart. The wide stencil takes 0.02 s. At the limits, a layout takes
-3 GB, or runs on for 6 s after the last row.
+operands are hundreds of rows apart. The wide stencil takes 0.02 s, and fifty wave steps with it
+take 7 s.
+
+The grid runs on for its longest delay after the last row, so at the limits on formulas, even one
+row can take about 40 s, and 3.3 GB. That's the worst that has been measured, on a layout with a
+million cells and 50,000 ports. Thousands of numbers that don't fit in a word take up to about 30 s
+beside the longest delay, and ports alone up to about 12 s. A configuration that you write by hand
+has no limit on cells × delay or ports × delay, and can take longer.

@@ -8,9 +8,10 @@ import ./formulas { FormulaError, Formulas }
 import ./jobs { Plan, Timing }
 import ./lanes { Schedule }
 
-// The grid runs on after the last row for its longest delay. A limit on rows × columns × delay
-// keeps that to seconds.
-const max_work = 20_000_000_000
+// The grid runs on after the last row for its longest delay, and each of those cycles takes time
+// for every cell and every port. These limits keep that to seconds.
+const max_cell_cycles = 20_000_000_000
+const max_port_cycles = 1_000_000_000
 
 const yard_heights = [2, 3, 4, 8, 16, 32, 64, 128, 256, 512, 1024]
 
@@ -47,7 +48,8 @@ fn find_smallest(formulas: Formulas, max_area: Int) -> (Plan, Schedule)? {
 }
 
 fn find_delays(formulas: Formulas, plan: Plan, schedule: Schedule) -> List<Int> {
-  limit = min(config.max_delay, max_work / schedule.area())
+  ports = formulas.inputs.size + formulas.outputs.size
+  limit = min(config.max_delay, min(max_cell_cycles / schedule.area(), max_port_cycles / ports))
   var delays = List<Int>()
   for i, output in formulas.outputs {
     rows_ahead = formulas.steps.reach(output.term) else panic("an output mentions an input")

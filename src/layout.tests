@@ -65,6 +65,18 @@ test "an output may look as far ahead as a delay can be declared" {
   }
 }
 
+test "ports × delay may be up to 10^9, whether they're unused inputs or outputs" {
+  port = each("input p", "output p = a0")
+  text = "input a0\n"
+    + List.filled_by(249, i => "a{i + 1} = a{i}[1000]\n").join("")
+    + List.filled_by(1998, i => "{port.replace(" p", " p{i}")}\n").join("")
+  expect layout_of("{text}output y = a249[999]").contains(" delay 500000\n")
+  expect layout_of("{text}output y = a249[1000]") fails FormulaError {
+    line_number: some(2249),
+    message: "too large: output y would have a delay of over 500000 cycles",
+  }
+}
+
 test "the select that's added for an output of earlier rows has its name" {
   selects = layout_of("input a\noutput old = a[-2]").lines().filter(line => line.contains("select"))
   expect selects.size == 1 and selects[0].ends_with("  # computes old")
