@@ -2,7 +2,9 @@
 """Runs long rings through the built program, $PROGRAM, from real files and pipes."""
 import os
 import subprocess
+import threading
 from concurrent.futures import ThreadPoolExecutor
+from contextlib import suppress
 from pathlib import Path
 
 PIPE = subprocess.PIPE
@@ -58,6 +60,26 @@ def check_runs_at_once():
             expect_one_lap(outcome)
 
 
+def check_folder_that_comes_and_goes():
+    """Real runs seldom meet there, so a thread plays a crowd of them."""
+    def come_and_go():
+        while not is_over.is_set():
+            with suppress(OSError):
+                os.mkdir("temp/grid-spool", 0o700)
+            with suppress(OSError):
+                os.rmdir("temp/grid-spool")
+
+    alone, is_over = run(RING, LAP), threading.Event()
+    crowd = threading.Thread(target=come_and_go, daemon=True)
+    crowd.start()
+    for _ in range(100):
+        outcome = run(RING, LAP)
+        assert outcome.stderr == alone.stderr, outcome.stderr
+        expect_one_lap(outcome)
+    is_over.set()
+    crowd.join()
+
+
 def check_late_bad_line():
     outcome = run(RING, LAP * 3 + b"oops\n")
     assert outcome.returncode == 1 and outcome.stdout == b"", outcome.stderr
@@ -92,6 +114,7 @@ def check_link_among_temporary_files():
 
 check_fixed_memory()
 check_runs_at_once()
+check_folder_that_comes_and_goes()
 check_late_bad_line()
 assert os.listdir("temp") == [], "a temporary file was left behind"
 
