@@ -55,8 +55,10 @@ def check_fixed_memory():
 
 
 def check_runs_at_once():
+    alone = run(RING, LAP)
     with ThreadPoolExecutor(8) as pool:
         for outcome in pool.map(lambda _: run(RING, LAP), range(32)):
+            assert outcome.stderr == alone.stderr, outcome.stderr
             expect_one_lap(outcome)
 
 
@@ -94,6 +96,11 @@ def check_only_a_long_pipe_needs_a_temporary_file():
     assert outcome.returncode == 2 and outcome.stdout == b"", outcome.stderr
 
 
+def check_missing_temporary_folder():
+    expect_one_lap(run(RING, LAP, TMPDIR=os.path.abspath("new/temp")))
+    assert os.stat("new/temp").st_mode & 0o777 == 0o700 and os.listdir("new/temp") == []
+
+
 def check_file_that_changes():
     for last_line in b"12345\n", b"#####\n", b"oops!\n":
         Path("sea").write_bytes(LAP * 5)
@@ -119,5 +126,6 @@ check_late_bad_line()
 assert os.listdir("temp") == [], "a temporary file was left behind"
 
 check_only_a_long_pipe_needs_a_temporary_file()
+check_missing_temporary_folder()
 check_file_that_changes()
 check_link_among_temporary_files()
