@@ -53,6 +53,9 @@
 - A ring stops with exit 2 if its temporary file can't be written. So it does if its file of samples
   changes between the two readings, so that the added rows no longer fit, and then any results that
   it has printed may be wrong.
+- Runs that share a temporary folder each print what they would alone, and the last one removes it,
+  even if it fails. One that's another user's is waited for, for about a second, and then refused.
+  If a run is killed just as it has the folder, that user's next long piped ring removes it.
 - A read that fails stops the run at once, with exit 2, so the rows that are still in the grid get
   no results.
 - Lines end with LF or CR LF, and the last needs neither. A configuration or a stream may begin with

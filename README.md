@@ -244,6 +244,8 @@ wrote, with the right names and offsets, is only tested.
 - That a ring's results, ticks and report are those of rows added by hand, on random grids, from a
   file and a pipe. test/ring.py measures its memory on four million rows, with /proc too. It also
   tries its temporary file, several runs at once, and a file that changes.
+- That runs at once each print what they would alone, and leave no temporary folder, and that
+  another user's is refused. src/spool.tests simulates races, a failing disk and a kill.
 - That the time to load a grid is in step with its size (test/large_grids.py).
 - Reading formulas, with their precedence, offsets and mistakes.
 - That a layout is found and passes its check, is compact and always the same, and has the right

@@ -85,8 +85,12 @@ test "another user's folder is refused, and left alone" with scenarios {
   scenarios.run(spool_a_row, autostart: false, () => {
     make_folder_of(1234)
     file_details.chmod(folder, each(0o700, 0o777))
-    expect run_command("")
-      == CommandResult { exit_code: 2, stderr: "\"/tmp/grid-spool\": access is denied\n" }
+    stderr = """
+      grid: the temporary folder is owned by another user, so set TMPDIR or give a file
+      "/tmp/grid-spool": access is denied
+
+      """
+    expect run_command("") == CommandResult { exit_code: 2, stderr }
     expect io.list_names(folder).is_empty()
   })
 }
