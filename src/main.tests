@@ -251,6 +251,20 @@ test "the report gives the pauses, the delay and each cell's usage" with scenari
   })
 }
 
+test "a long delay and a thousand cells are reported in plain digits" with scenarios {
+  cells = List.filled_by(1000, i => "cell {i / 40} {i % 40}: pass west\n").join("")
+  with_tool(() => {
+    write_file("slow", one_cell.replace("east 0", "east 0 delay 1541"))
+    slow = run_command("run slow", input: "1\n2\n3\n")
+    expect slow.stdout == "x\nx\nx\n" and slow.stderr.lines()[4] == "delay   1541 cycles to y"
+
+    write_file("large", "grid 25 40\ninput a west 0\noutput y east 0\n{cells}")
+    large = run_command("run large", input: "7\n")
+    expect large.stdout == "7\n"
+    expect large.stderr.lines()[0] == "grid    25 x 40, with 1000 cells configured"
+  })
+}
+
 test "a port's name can't send the terminal a command" with scenarios {
   with_tool(() => {
     write_file("sly", adder.replace("sum", "\u{1b}[2J"))
