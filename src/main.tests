@@ -265,6 +265,24 @@ test "a long delay and a thousand cells are reported in plain digits" with scena
   })
 }
 
+test "every count in the report is plain digits, when all of them are large" (extra: u8)
+    with scenarios {
+  count = 1000 + Int(extra)
+  ports = "input a west 0\noutput y west 0 delay {count}\n"
+  cells = List.filled_by(count, i => "cell {i} {i}: mul west west\n").join("")
+  samples = "1@{count}\n" + "65536\n".repeat(count)
+  with_tool(() => {
+    write_file("large", "grid {count} {count}\n{ports}{cells}")
+    outcome = run_command("run large --read-every 3", input: samples)
+    expect outcome.exit_code == 0
+    for word in outcome.stderr.words() {
+      if word[0].is_digit() and not word.ends_with("%") {
+        expect word.trim_suffix(",").parse_digits(10) is not none
+      }
+    }
+  })
+}
+
 test "a port's name can't send the terminal a command" with scenarios {
   with_tool(() => {
     write_file("sly", adder.replace("sum", "\u{1b}[2J"))
@@ -298,7 +316,7 @@ test "the command prints what the model does, when a stream ends near the end of
       == "paused  {expected.input_pauses} for input, {expected.output_pauses} for output"
     for i, port in machine.outputs {
       delay = machine.delay(port) else panic("an input reaches each output")
-      expect report[4 + i] == "delay   {delay.with_noun("cycle", "cycles")} to out{i}"
+      expect report[4 + i] == "delay   {delay} cycle{if delay == 1 { "" } else { "s" }} to out{i}"
     }
   })
 }
