@@ -46,6 +46,7 @@
   left. Usage counts those cycles too. An empty stream runs none.
 - A cell is routing when a `pass` moves a valid value, computing when another operation has its
   operands, and idle when it holds or lacks one. The `all` line includes unconfigured cells.
+- Every count in the report is plain digits, with no commas.
 - A bad line ends the stream. The rows before it get their results, unless it's a ring, and there's
   no report.
 - A ring runs nothing until its stream has ended, so a bad line is reported ahead of a run that

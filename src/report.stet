@@ -25,17 +25,22 @@ pub fn run(emulator: Emulator) -> Text { "{summary(emulator)}\n{cell_usage(emula
 fn summary(emulator: Emulator) -> Text {
   config = emulator.flow.config
   timeline = emulator.timeline
-  cells = config.cells.size.with_noun("cell", "cells")
+  cells = count_of(config.cells.size, "cell")
   var lines = "grid    {config.rows} x {config.columns}, with {cells} configured\n"
-  lines.add("rows    {emulator.rows}, at {config.period.with_noun("cycle", "cycles")} each\n")
+  lines.add("rows    {emulator.rows}, at {count_of(config.period, "cycle")} each\n")
   lines.add("ticks   {timeline.now}, of which {timeline.cycles} ran a cycle\n")
   lines.add("paused  {timeline.input_pauses} for input, {timeline.output_pauses} for output\n")
   for i, tap in emulator.flow.taps {
     name = printf.replace_control_chars(config.outputs[i].name)
-    lines.add("delay   {tap.delay.with_noun("cycle", "cycles")} to {name}\n")
+    lines.add("delay   {count_of(tap.delay, "cycle")} to {name}\n")
   }
 
   lines
+}
+
+// Unlike `with_noun`, this puts no commas in the number.
+fn count_of(count: Int, noun: Str) -> Text {
+  if count == 1 { "1 {noun}" } else { "{count} {noun}s" }
 }
 
 fn cell_usage(emulator: Emulator) -> Text {
