@@ -43,3 +43,7 @@ expect_text err 'no such file or folder'
 
 expect_exit 0 "$PROGRAM" --help
 expect_text out usage
+
+# Nor can help be lost unnoticed.
+expect_exit 2 sh -c '"$PROGRAM" --help > /dev/full'
+expect_exit 2 sh -c '"$PROGRAM" run --help > /dev/full'
