@@ -44,6 +44,14 @@ expect_text err 'no such file or folder'
 expect_exit 0 "$PROGRAM" --help
 expect_text out usage
 
-# Nor can help be lost unnoticed.
-expect_exit 2 sh -c '"$PROGRAM" --help > /dev/full'
-expect_exit 2 sh -c '"$PROGRAM" run --help > /dev/full'
+# No help can be lost unnoticed, for any command that's listed, however it's asked for.
+commands=$(sed -n 's/^  \([a-z][a-z-]*\) .*/\1/p' out)
+[ -n "$commands" ]
+for command in '' $commands; do
+  for request in "$command --help" "$command -h" "help $command"; do
+    expect_exit 0 "$PROGRAM" $request
+    expect_text out "usage: grid $command"
+    expect_exit 2 sh -c '"$PROGRAM" "$@" > /dev/full' sh $request
+    expect_text err 'standard output'
+  done
+done
