@@ -14,7 +14,8 @@ stream of any length in fixed memory, and prints the results, their delay and ea
 `run` prints results to standard output and its report to standard error. `words` lists each word's
 bits beside its meaning. `layout` prints a configuration that computes a file of formulas, and
 `run --formulas` runs that one. All exit with 1 for a mistake in formulas, a configuration or a
-stream, and with 2 for a wrong option or a file that can't be read or written.
+stream, and with 2 for a wrong option or a file that can't be read or written, which includes help that
+can't be printed.
 
     $ printf '1000 24576 5000\n1000 24576 1000\n1000 16384 x\n' | tmp/grid run examples/breaking.grid
     1500 0

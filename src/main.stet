@@ -59,8 +59,13 @@ fn run(options: Run) {
 }
 
 fn main() -> u8 {
-  command = cli.read<Command>("grid") catch e { return cli.report(e) }
   {
+    command = cli.read<Command>("grid", prints_help: false) catch e {
+      if e.reason != :help { return cli.report(e) }
+      io.write_stdout(e.help.map(line => "{line}\n").join(""))
+      return 0
+    }
+
     match command {
       :run(options) => run(options)
       :words(file) => io.write_stdout(report.words(load(file).config))
