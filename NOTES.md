@@ -1,9 +1,7 @@
 # Notes
 
 ## Open questions
-- A ring begins with its last rows, so a piped stream has to be kept until it ends, and rule 6 rules
-  out memory. So a long one goes to a temporary file, which is the first file that `grid` writes.
-  Would you rather it were refused?
+None.
 
 ## Rules that must always hold
 1. A value moves at most one cell in a cycle.
@@ -69,7 +67,6 @@
 - In formulas, white space may come between any two parts, as in `a [ - 1 ]`. A number may have
   leading zeros, but no `+` before it, even as an offset. Only a name takes an offset, and only one.
 - An output may use earlier rows, later ones or both.
-- A file of under 200 operations may be refused as too large, if it piles offsets on offsets.
 - An output mentions an input even if `select` always passes over it, as in `select(1, 5, a)`.
 - A step on numbers alone is worked out beforehand. If it overflows it's invalid, and no mistake.
 - A name has no cell if it's only a number or some row of an input, or if no output needs it. Names

@@ -112,6 +112,9 @@ A file is refused as too large if it has over
 - 1,000,000 cycles in a delay, or 2 × 10^10 as rows × columns × delay; or
 - 10^9 as (inputs + outputs) × its longest delay, where unused inputs count too.
 
+These limits apply under 200 operations too, even if no offset is piled on another. So 115 outputs
+like `mac(a[-1000], b[-1000], a[1000])`, on separate inputs, are refused for their cells.
+
 ## Streams and pauses
 
 Each line has a sample for each input, in the order they were declared, and gives a line with a
@@ -124,6 +127,11 @@ In each **tick** of the emulated clock, the whole grid either runs a cycle or pa
   `--read-every` ticks.
 
 `--ticks` marks each result with the tick that it left in, so it can be piped into another grid.
+
+A last line needs no line end and gets no warning, so a stream that's cut short can look complete.
+Use `set -o pipefail` where you pipe grids, so that the pipeline fails if an earlier one does.
+
+Don't change a file of samples during a run, since not every change is noticed.
 
 ## A periodic sea
 
@@ -173,7 +181,9 @@ added rows too. Nothing runs until the stream has ended, and a bad line means no
 
 Memory is still fixed, since a file is read twice. A pipe can't be, so its samples are kept, at 12
 bytes each. Past a megabyte they go to a temporary file, which has no name and goes when the run
-ends. It's made in a folder grid-spool, which is there for a moment in $TMPDIR, or else in /tmp.
+ends. It's made in a folder grid-spool, which is there for a moment in $TMPDIR, or else in /tmp. If
+something else has that name, such as a file or another user's folder, the run exits with 2. Then
+set TMPDIR, or give the samples as a file.
 
 ## What's proved
 
@@ -265,7 +275,8 @@ On one core, examples/wave.grid runs about 14 million rows a second. A 32 × 32 
 0.4 ns for each cycle of a cell, or 4 ns inside a feedback loop. Memory is about 1.4 KB for each
 configured cell in each phase. An output also needs at least 12 bytes for each rotation that its
 results wait for the slowest output's, which adds up when there are thousands that are far apart.
-Beside a delay of 1000000 at period 1, each output with a short delay takes about 16 MB.
+Beside a delay of 1000000 at period 1, each output with a short delay takes about 16 MB. There's no
+limit on that, and no warning.
 
 With `--ring`, a long stream through wave.grid takes about half as long again. A ring's ends take
 about 17 bytes × N for each input, or half that from a pipe: 170 MB for 1,000 inputs at N = 10000.
