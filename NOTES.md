@@ -1,7 +1,8 @@
 # Notes
 
 ## Open questions
-None.
+- The limit on ports × delay is only for formulas. A configuration by hand with 20,000 ports and a
+  delay of 1000000 still takes minutes for one row. Should that be refused too?
 
 ## Rules that must always hold
 1. A value moves at most one cell in a cycle.

@@ -286,7 +286,7 @@ operands are hundreds of rows apart. The wide stencil takes 0.02 s, and fifty wa
 take 7 s.
 
 The grid runs on for its longest delay after the last row, so at the limits on formulas, even one
-row can take about 40 s, and 3.3 GB. That's the worst that has been measured, on a layout with a
-million cells and 50,000 ports. Thousands of numbers that don't fit in a word take up to about 30 s
-beside the longest delay, and ports alone up to about 12 s. A configuration that you write by hand
+row can take up to about a minute, and 3.3 GB. The slowest that has been measured, with a million
+cells and 50,000 ports, took 49 s. Beside their longest delay, thousands of numbers that don't fit
+in a word took up to 38 s, and a million inputs took 14 s. A configuration that you write by hand
 has no limit on cells × delay or ports × delay, and can take longer.
