@@ -1,9 +1,5 @@
 # Notes
 
-## Open questions
-- The limit on ports × delay is only for formulas. A configuration by hand with 20,000 ports and a
-  delay of 1000000 still takes minutes for one row. Should that be refused too?
-
 ## Rules that must always hold
 1. A value moves at most one cell in a cycle.
 2. A result is valid only when all the operands that it needs are valid, and a valid result is
@@ -24,50 +20,55 @@
     columns begin with the same total and no value is invalid.
 
 ## Other rules
+
+### Configurations
 - Row 0 is on the north edge, and column 0 on the west edge.
 - An unconfigured cell reads as invalid, and so does an edge with no input in that phase.
+- Port names are unique. Two inputs may share a place only in different phases.
 - A grid needs an input and an output, and an output that no input reaches is refused, even if it
   declares a delay.
-- An output may declare any delay from its shortest in that phase up to 1,000,000. Its phase is the
-  delay modulo the period, and a `phase` before the `delay` has to agree. An input can't have one.
-- Both `run` and `words` refuse a delay that's too short, and name the output and its shortest delay
-  in that phase.
+- Only an output can declare a delay. Both `run` and `words` refuse one that's too short, and name
+  the output and its shortest delay in that phase.
 - Routes of different lengths may meet, with no warning, since a stencil needs that.
+
+### Pauses and the report
 - Every declared input is required, so the grid waits for a late sample even if no cell needs it.
-- An overflow gives an invalid result, which the report counts.
 - Pauses are in emulated time, so a run can be repeated.
-- A cell has up to 16 words.
-- Port names are unique. Two inputs may share a place only in different phases.
 - A result can be read from its queue in the tick after it leaves, and its place is free in the
   tick that it's read.
 - A tick that lacks both a sample and room counts as a pause for input.
-- After the last row, the grid runs whole rotations on invalid inputs until the last results have
-  left. Usage counts those cycles too. An empty stream runs none.
+- After the last row, the grid runs on in whole rotations, and usage counts those cycles too. An
+  empty stream runs none.
 - A cell is routing when a `pass` moves a valid value, computing when another operation has its
   operands, and idle when it holds or lacks one. The `all` line includes unconfigured cells.
+- An overflow gives an invalid result, which the report counts.
 - Every count in the report is plain digits, with no commas.
-- A bad line ends the stream. The rows before it get their results, unless it's a ring, and there's
-  no report.
-- A ring runs nothing until its stream has ended, so a bad line is reported ahead of a run that
-  would last too long.
+
+### Lines
+- A configuration, a file of formulas or a stream may begin with one byte-order mark, which is no
+  part of its first line. A mark among the samples is a mistake.
+- In all three, a comment is a mistake if anything but white space comes anywhere after a CR in it.
+  That's reported ahead of any other mistake in the line, even its length, so long as it's within
+  the part that fits.
+- To keep memory fixed, a line of samples may have 65,536 bytes, and 64 more for each input.
+- A configuration or a file of formulas that isn't UTF-8 can't be read (exit 2).
+
+### Runs that stop early
+- A bad line ends the stream, and there's no report. The rows before it get their results, except
+  in a ring, which has run none yet, and so reports the line ahead of a run that would last too long.
+- A run that would last over 10^18 ticks stops with an error.
+- A read that fails stops the run at once, with exit 2, so the rows that are still in the grid get
+  no results.
 - A ring stops with exit 2 if its temporary file can't be written. So it does if its file of samples
   changes between the two readings, so that the added rows no longer fit, and then any results that
   it has printed may be wrong.
 - Runs that share a temporary folder each print what they would alone, and the last one removes it,
   even if it fails. One that's another user's is waited for, for about a second, and then refused.
   If a run is killed just as it has the folder, that user's next long piped ring removes it.
-- A read that fails stops the run at once, with exit 2, so the rows that are still in the grid get
-  no results.
-- Lines end with LF or CR LF, and the last needs neither. A configuration or a stream may begin with
-  one byte-order mark, which is no part of its first line. A mark among the samples is a mistake.
-- In a stream or a configuration, a comment is a mistake if anything but white space comes anywhere
-  after a CR in it. That's reported ahead of any other mistake in the line, even its length, so
-  long as it's within the part that fits.
-- To keep memory fixed, a line of samples may have 65,536 bytes, and 64 more for each input.
-- A run that would last over 10^18 ticks stops with an error.
-- In formulas, white space may come between any two parts, as in `a [ - 1 ]`. A number may have
-  leading zeros, but no `+` before it, even as an offset. Only a name takes an offset, and only one.
-- An output may use earlier rows, later ones or both.
+
+### Formulas
+- White space may come between any two parts, as in `a [ - 1 ]`. A number may have leading zeros,
+  but no `+` before it, even as an offset. Only a name takes an offset, and only one.
 - An output mentions an input even if `select` always passes over it, as in `select(1, 5, a)`.
 - A step on numbers alone is worked out beforehand. If it overflows it's invalid, and no mistake.
 - A name has no cell if it's only a number or some row of an input, or if no output needs it. Names
@@ -76,4 +77,3 @@
   since no delay may be shorter than the shortest route. Its cell has the output's name, and it
   counts toward the limit on operations.
 - A file that has too many bytes or cells, or no output, is refused with no line number.
-- A file of formulas that isn't UTF-8 can't be read (exit 2), like a configuration.
