@@ -1,5 +1,6 @@
 // These tests run the real main on a simulated machine.
 
+import io
 import random
 import tasks
 import server/scenarios { CommandResult, becomes_true, run_command, start_command, write_file }
@@ -28,6 +29,25 @@ fn output_of(arguments: Str, input: Str = "") -> Text {
   outcome = run_command(arguments, input: input)
   expect outcome.exit_code == 0
   outcome.stdout
+}
+
+// Gives the samples as a file and then through a pipe, which have to end alike, though a ring reads
+// one twice and spools the other. With `--formulas`, `grid` is a file of formulas.
+fn run_grid(grid: [u8], samples: Str, options: Str = "") -> CommandResult {
+  write_file("grid", grid)
+  write_file("samples", samples)
+  outcome = run_command("run {options} grid samples")
+  expect run_command("run {options} grid", input: samples) == outcome
+  io.remove("grid")
+  io.remove("samples")
+  outcome
+}
+
+fn expect_results(grid: [u8], samples: Str, expected: Str, options: Str = "") {
+  with_tool(() => {
+    outcome = run_grid(grid, samples, options)
+    expect outcome.exit_code == 0 and outcome.stdout == expected
+  })
 }
 
 test "samples come from a file or standard input" with scenarios {
@@ -337,29 +357,21 @@ const wave: [u8] = embed "../examples/wave.grid"
 const breaking: [u8] = embed "../examples/breaking.grid"
 const buoy: [u8] = embed "../examples/buoy.grid"
 
-fn expect_results(example: [u8], samples: [Text], expected: [Text]) {
-  with_tool(() => {
-    write_file("example", example)
-    expect output_of("run example", samples.join("\n")) == expected.map(line => "{line}\n").join("")
-  })
-}
-
 test "the wave example agrees with its formula" (points: List<(i16, i16)>) with scenarios {
   expected = List.filled_by(points.size, row => {
-    if row == 0 or row == points.size - 1 { return "x" }
+    if row == 0 or row == points.size - 1 { return "x\n" }
     (now, before) = points[row]
     curvature = Int(points[row - 1].0) - 2 * Int(now) + points[row + 1].0
-    "{2 * Int(now) - before + (curvature + 2).floor_div(4)}"
+    "{2 * Int(now) - before + (curvature + 2).floor_div(4)}\n"
   })
 
-  expect_results(wave, points.map(((now, before)) => "{now} {before}"), expected)
+  samples = points.map(((now, before)) => "{now} {before}").join("\n")
+  expect_results(wave, samples, expected.join(""))
 }
 
 test "the wave example loses only the points that lack a sample" with scenarios {
-  samples: List<Text> = [
-    "0 0", "0 20", "100 230", "400 580@20", "700 640", "400 230", "100 x", "0 0", "0 0",
-  ]
-  expect_results(wave, samples, ["x", "5", "20", "220", "610", "570", "x", "25", "x"])
+  samples = "0 0\n0 20\n100 230\n400 580@20\n700 640\n400 230\n100 x\n0 0\n0 0"
+  expect_results(wave, samples, "x\n5\n20\n220\n610\n570\nx\n25\nx\n")
 }
 
 test "a delay that's too short is told the shortest" with scenarios {
@@ -373,19 +385,19 @@ test "a delay that's too short is told the shortest" with scenarios {
 }
 
 test "the breaking example limits a wave by the depth" with scenarios {
-  samples: List<Text> = ["1000 24576 5000", "1000 24576 1000", "1000 16384 x"]
-  expect_results(breaking, samples, ["1500 0", "780 1", "x x"])
+  samples = "1000 24576 5000\n1000 24576 1000\n1000 16384 x"
+  expect_results(breaking, samples, "1500 0\n780 1\nx x\n")
 }
 
 test "the buoy example agrees with its formula, over several blocks" with scenarios {
   pushes = List.filled_by(600, t => if t % 50 == 0 { 1000 + t } else { 0 })
-  var last = 0, earlier = 0, expected = List<Text>()
+  var last = 0, earlier = 0, expected = ""
   for push in pushes {
     (last, earlier) = ((7 * last + 2).floor_div(4) + (4 - 7 * earlier).floor_div(8) + push, last)
-    expected.push("{last}")
+    expected.add("{last}\n")
   }
 
-  expect_results(buoy, pushes.map(push => "{push}"), expected)
+  expect_results(buoy, pushes.map(push => "{push}").join("\n"), expected)
 }
 
 test "README.md's running total, whose inputs share a place" with scenarios {
@@ -397,7 +409,7 @@ test "README.md's running total, whose inputs share a place" with scenarios {
     cell 0 0 start 0: pass west; mul self west
     cell 0 1 start 0: 0x25400000; hold
     """
-  expect_results(running_total, ["2 3", "4 5", "x 1", "1 1"], ["6", "26", "x", "x"])
+  expect_results(running_total, "2 3\n4 5\nx 1\n1 1", "6\n26\nx\nx\n")
 }
 
 test "a select with a constant condition gives each row the result that it chose" with scenarios {
@@ -411,7 +423,7 @@ test "a select with a constant condition gives each row the result that it chose
     cell 0 1: pass west
     cell 0 2: {each("select 1 west north", "select 0 north west")}
     """
-  expect_results(switch, ["1 10", "2 20", "3 30"], ["1", "2", "3"])
+  expect_results(switch, "1 10\n2 20\n3 30", "1\n2\n3\n")
 }
 
 test "a declared delay puts the results of a select's longer route on their own rows"
@@ -426,11 +438,11 @@ test "a declared delay puts the results of a select's longer route on their own 
     cell 0 2: select south west north
     cell 1 2 start 1: hold
     """
-  samples: List<Text> = ["1 10", "2 20", "3 30"]
+  samples = "1 10\n2 20\n3 30"
   if each(true, false) {
-    expect_results(switch, samples, ["1", "2", "3"])
+    expect_results(switch, samples, "1\n2\n3\n")
   } else {
-    expect_results(switch.replace(" delay 3", ""), samples, ["x", "x", "1"])
+    expect_results(switch.replace(" delay 3", ""), samples, "x\nx\n1\n")
   }
 }
 
@@ -504,13 +516,6 @@ test "running formulas is just like running their layout, however it pauses" wit
   })
 }
 
-fn expect_formulas(text: Str, samples: Str, expected: Str) {
-  with_tool(() => {
-    write_file("formulas", text)
-    expect output_of("run --formulas formulas", samples) == expected
-  })
-}
-
 test "an unused input keeps its column, and an output can be used again" with scenarios {
   text = """
     # Breaking surf, in millimeters
@@ -523,7 +528,7 @@ test "an unused input keeps its column, and an output can be used again" with sc
     output power = max(surf*surf, 700000)
     """
   samples = "1000 x 24576 5000\n1000 7 24576 1000\n1000 7 16384 x\n"
-  expect_formulas(text, samples, "1500 0 2250000\n780 1 700000\nx x x\n")
+  expect_results(text, samples, "1500 0 2250000\n780 1 700000\nx x x\n", "--formulas")
 }
 
 test "formulas have the usual precedence, and numbers of any size" with scenarios {
@@ -537,7 +542,8 @@ test "formulas have the usual precedence, and numbers of any size" with scenario
     output u = c
     """
   samples = "10 3 2\n-1 5 7\n4 x 6\n"
-  expect_formulas(text, samples, "5 9 -4 -24 300003 2\n-13 1 36 -40 300005 7\nx x x x x 6\n")
+  expected = "5 9 -4 -24 300003 2\n-13 1 36 -40 300005 7\nx x x x x 6\n"
+  expect_results(text, samples, expected, "--formulas")
 }
 
 test "each step is valid just when its word would be" with scenarios {
@@ -549,7 +555,8 @@ test "each step is valid just when its word would be" with scenarios {
     output pick = select(a, b, c)
     """
   samples = "2 3 4\n65536 32768 -1\n1 5 x\n0 x 9\nx 1 1\n"
-  expect_formulas(text, samples, "10 10 0 3\nx 2147483647 0 32768\nx x x 5\nx x 0 9\nx x 0 x\n")
+  expected = "10 10 0 3\nx 2147483647 0 32768\nx x x 5\nx x 0 9\nx x 0 x\n"
+  expect_results(text, samples, expected, "--formulas")
 }
 
 test "any name can be read in other rows, even outside the stream" with scenarios {
@@ -563,7 +570,12 @@ test "any name can be read in other rows, even outside the stream" with scenario
     output bend = rise - rise[-1] + ten[-3]
     """
   samples = "1\n4\n9\n16\n30\n"
-  expect_formulas(text, samples, "x 4 1 x\nx 9 4 12\n1 16 9 12\n4 30 16 17\n9 x 30 x\n")
+  expect_results(
+    text,
+    samples,
+    "x 4 1 x\nx 9 4 12\n1 16 9 12\n4 30 16 17\n9 x 30 x\n",
+    "--formulas",
+  )
 }
 
 test "a stencil doesn't need the rows that its select passes over" with scenarios {
@@ -573,7 +585,7 @@ test "a stencil doesn't need the rows that its select passes over" with scenario
     output curve = select(wet, h[-4] + h[-1] + h[1] + h[4] - 4*h, 0)
     """
   samples = "1 0\n2 1\n3 0\n4 0\n5 0\n20 1\n-7 1\n8 0\n9 0\n10 0\n11 1\n12 0\n"
-  expect_formulas(text, samples, "0\nx\n0\n0\n0\n-70\n70\n0\n0\n0\nx\n0\n")
+  expect_results(text, samples, "0\nx\n0\n0\n0\n-70\n70\n0\n0\n0\nx\n0\n", "--formulas")
 }
 
 test "a bad line ends the stream for formulas that use later rows" with scenarios {
@@ -594,7 +606,7 @@ test "the grid waits for an input that no formula uses" with scenarios {
 
 test "an output that passes over its only input is valid in every row" with scenarios {
   text = "input a\nfive = select(1, 5, a)\noutput y = five[-4] + five[3]\noutput z = five[-9]"
-  expect_formulas(text, "x\n1\n", "10 5\n10 5\n")
+  expect_results(text, "x\n1\n", "10 5\n10 5\n", "--formulas")
 }
 
 test "random formulas give what the model does, however the grid pauses" (seed: u64)
@@ -634,31 +646,15 @@ test "a ring gives the wave a result at every point, by hand or as formulas" wit
   })
 }
 
-// A ring reads a file twice, and spools a pipe, so this tries both.
-fn run_ring(grid: [u8], options: Str, samples: Str) -> CommandResult {
-  write_file("grid", grid)
-  write_file("sea", samples)
-  outcome = run_command("run {options} grid sea")
-  expect run_command("run {options} grid", input: samples) == outcome
-  outcome
-}
-
-fn expect_ring(grid: [u8], options: Str, samples: Str, expected: Str) {
-  with_tool(() => {
-    outcome = run_ring(grid, options, samples)
-    expect outcome.exit_code == 0 and outcome.stdout == expected
-  })
-}
-
 const flux_formulas: [u8] = embed "../examples/flux.formulas"
 
 test "the flux example gives the next sea as plain rows, or none after a typo" with scenarios {
   sea = "# now before\n   0    0\n400\t300\n\n 800  700 # the crest\n400@9 500\r\n-200 -100\n"
   with_tool(() => {
-    next = run_ring(flux_formulas, "--formulas --ring 1", sea)
+    next = run_grid(flux_formulas, sea, "--formulas --ring 1")
     expect next.exit_code == 0 and next.stdout == "50 0\n500 400\n700 800\n250 400\n-100 -200\n"
 
-    typo = run_ring(flux_formulas, "--formulas --ring 1", sea.replace("800", "8o0"))
+    typo = run_grid(flux_formulas, sea.replace("800", "8o0"), "--formulas --ring 1")
     expect typo.exit_code == 1 and typo.stdout == "" and typo.stderr.contains("line 5:")
   })
 }
@@ -666,40 +662,41 @@ test "the flux example gives the next sea as plain rows, or none after a typo" w
 test "the flux example keeps a total that the wave formulas round up" with scenarios {
   sea = "2 2\n0 0\n0 0\n0 0\n"
   with_tool(() => {
-    expect run_ring(flux_formulas, "--formulas --ring 1", sea).stdout == "1 2\n0 0\n0 0\n1 0\n"
-    expect run_ring(wave_formulas, "--formulas --ring 1", sea).stdout == "1\n1\n0\n1\n"
+    expect run_grid(flux_formulas, sea, "--formulas --ring 1").stdout == "1 2\n0 0\n0 0\n1 0\n"
+    expect run_grid(wave_formulas, sea, "--formulas --ring 1").stdout == "1\n1\n0\n1\n"
   })
 }
 
 test "a short ring goes round as often as it takes" with scenarios {
   text = "input a\noutput back = a[-5]\noutput ahead = a[4]\noutput far = a[-1000] * 10 + a[1000]\n"
-  expect_ring(text, "--formulas --ring 10000", "1\n2\n3\n", "2 2 32\n3 3 13\n1 1 21\n")
+  expect_results(text, "1\n2\n3\n", "2 2 32\n3 3 13\n1 1 21\n", "--formulas --ring 10000")
 }
 
 test "a ring adds only rows, and beyond them the inputs are invalid" with scenarios {
   text = "input a b\noutput p = a[-3]\noutput q = a[3]\noutput r = b[-1]\n"
   samples = "\u{feff}# a b\r\n1 10\r\n2 20\r\n\r\n3 30\r\n4 40\r\n5 x\r\n\r\n# end"
-  expect_ring(text, "--formulas --ring 2", samples, "x 4 x\n4 5 10\n5 1 20\n1 2 30\n2 x 40\n")
+  expect_results(text, samples, "x 4 x\n4 5 10\n5 1 20\n1 2 30\n2 x 40\n", "--formulas --ring 2")
 }
 
 test "feedback and pauses take in a ring's added rows" with scenarios {
   total = "grid 1 1\ninput a west 0\noutput total east 0\ncell 0 0 start 0: add self west\n"
   options = "--ticks --queue 1 --read-every 3 --ring 2"
-  expect_ring(total, options, "1\n10\n100", "111@5\n121@8\n221@11\n")
+  expect_results(total, "1\n10\n100", "111@5\n121@8\n221@11\n", options)
 }
 
 test "a stream with no rows gets none added" with scenarios {
+  samples = each("# calm\n\n", "")
   with_tool(() => {
-    outcome = run_ring(wave_formulas, "--formulas --ring 3", each("# calm\n\n", ""))
+    outcome = run_grid(wave_formulas, samples, "--formulas --ring 3")
     expect outcome.exit_code == 0 and outcome.stdout == ""
-    expect outcome == run_command("run --formulas grid sea")
+    expect outcome == run_grid(wave_formulas, samples, "--formulas")
   })
 }
 
 test "a ring with a bad line gets no results" with scenarios {
   samples = "0 0\n1 1\n2 2\n# gap\n3 3\n4 4\n5\n6 6\n"
   with_tool(() => {
-    expect run_ring(wave_formulas, "--formulas --ring 2", samples) == CommandResult {
+    expect run_grid(wave_formulas, samples, "--formulas --ring 2") == CommandResult {
       exit_code: 1,
       stderr: "grid: samples: line 7: expected one sample for each input\n",
     }
@@ -709,12 +706,12 @@ test "a ring with a bad line gets no results" with scenarios {
 test "a ring adds from 1 to 10000 rows" with scenarios {
   margin = each("10001", "0", "-1", "1.5", "x", "''")
   with_tool(() => {
-    outcome = run_ring(wave_formulas, "--formulas --ring {margin}", "0 0\n")
+    outcome = run_grid(wave_formulas, "0 0\n", "--formulas --ring {margin}")
     expect outcome.exit_code == 2 and outcome.stdout == "" and outcome.stderr.contains("--ring")
   })
 }
 
-// Adds a ring's rows as the ticket says to by hand: from the ends of enough copies of the stream.
+// Adds a ring's rows by hand, from the ends of enough copies of the stream.
 fn with_added_rows(stream: [List<Timed>], margin: Size) -> List<List<Timed>> {
   var laps = List<List<Timed>>()
   while laps.size < margin {
@@ -739,9 +736,10 @@ test "a ring's results, ticks and report are those of rows that are added by han
   size = rng.between(1, if rng.chance(0.7) { 6 } else { 300 })
   stream = any_stream(edit rng, machine, size, temper)
   options = "--ticks --queue {machine.depth} --read-every {machine.read_every}"
+  grid = config_text(machine)
   with_tool(() => {
-    outcome = run_ring(config_text(machine), "{options} --ring {margin}", stream_text(stream))
-    by_hand = run_command("run {options} grid", input: stream_text(with_added_rows(stream, margin)))
+    outcome = run_grid(grid, stream_text(stream), "{options} --ring {margin}")
+    by_hand = run_grid(grid, stream_text(with_added_rows(stream, margin)), options)
     expect outcome.exit_code == 0 and outcome.stderr == by_hand.stderr
     expect outcome.stdout.lines() == by_hand.stdout.lines()[margin..margin + size]
   })
@@ -750,13 +748,13 @@ test "a ring's results, ticks and report are those of rows that are added by han
 test "a ring that runs out of ticks prints only its own finished rows" with scenarios {
   samples = "1 1\n2 2\n3 3\n4 4@1000000000000000000\n"
   with_tool(() => {
-    expect run_ring(adder, "--ring 3", samples) == CommandResult {
+    expect run_grid(adder, samples, "--ring 3") == CommandResult {
       exit_code: 1,
       stdout: "2\n",
       stderr: "grid: the run would last over 10^18 ticks\n",
     }
 
-    expect run_ring(adder, "--ring 3", "{samples}5\n") == CommandResult {
+    expect run_grid(adder, "{samples}5\n", "--ring 3") == CommandResult {
       exit_code: 1,
       stderr: "grid: samples: line 5: expected one sample for each input\n",
     }
