@@ -115,53 +115,54 @@ fn Emulator.outcome(
   outcome
 }
 
-fn compare_with_model(seed: u64, has_delays: Bool = false) -> Outcome {
-  var rng = random.new(seed), machine = any_machine(edit rng)
+// A small run has tiny blocks. A full one has over two of the command's own, which are mostly full.
+table RunSize | longest_side: Size | fewest_rows: Size | most_rows: Size | flush_chance: F64 {
+  small       | 4                  | 0                 | 24              | 0.1
+  full        | 12                 | 513               | 600             | 0.001
+}
+
+fn compare_with_model(
+  seed: u64,
+  size: RunSize,
+  temper: Temper = :wild,
+  has_delays: Bool = false,
+) -> (Dataflow, Outcome) {
+  var rng = random.new(seed), machine = any_machine(edit rng, size.longest_side, temper)
   if has_delays { declare_delays(edit rng, edit machine, 30) }
-  stream = any_stream(edit rng, machine, rng.below(25))
+  stream = any_stream(edit rng, machine, rng.between(size.fewest_rows, size.most_rows), temper)
   flow = Dataflow(config.parse(config_text(machine)))
   for i, port in machine.outputs { expect machine.delay(port) == flow.taps[i].delay }
 
-  emulator = Emulator(flow, machine.depth, machine.read_every, block_size: rng.between(1, 12))
+  emulator = match size {
+    :small => Emulator(flow, machine.depth, machine.read_every, block_size: rng.between(1, 12))
+    :full => Emulator(flow, machine.depth, machine.read_every)
+  }
+
   expected = machine.run(stream)
-  expect emulator.outcome(stream, edit rng) == expected
-  expected
+  expect emulator.outcome(stream, edit rng, size.flush_chance) == expected
+  (flow, expected)
 }
 
 test "values, ticks, delays and usage match the model's" (seed: u64) {
-  for has_delays in [false, true] { _ = compare_with_model(seed, has_delays) }
+  for has_delays in [false, true] { _ = compare_with_model(seed, :small, has_delays: has_delays) }
 }
 
 test "the random grids give valid results, overflows and both kinds of pause" {
-  outcomes = List.filled_by(100, seed => compare_with_model(u64(seed)))
+  outcomes = List.filled_by(100, seed => compare_with_model(u64(seed), :small).1)
   results = outcomes.flat_map(outcome => outcome.results.join([]))
   expect results.count(item => item.number is not none) > results.size / 3
   expect outcomes.count(outcome => outcome.usage.any((_, counts) => counts[2] > 0)) > 20
   expect outcomes.count(outcome => outcome.input_pauses > 0 and outcome.output_pauses > 0) > 10
 }
 
-// Runs a grid of up to 12 x 12 for over two of the command's own blocks, which are mostly full.
-fn compare_at_full_size(seed: u64, temper: Temper) -> (Dataflow, Outcome) {
-  var rng = random.new(seed)
-  machine = any_machine(edit rng, longest_side: 12, temper: temper)
-  stream = any_stream(edit rng, machine, rng.between(513, 600), temper)
-  flow = Dataflow(config.parse(config_text(machine)))
-  for i, port in machine.outputs { expect machine.delay(port) == flow.taps[i].delay }
-
-  emulator = Emulator(flow, machine.depth, machine.read_every)
-  expected = machine.run(stream)
-  expect emulator.outcome(stream, edit rng, flush_chance: 0.001) == expected
-  (flow, expected)
-}
-
 test "large grids and long streams match the model too" (seed: u64, temper: Temper) {
   set_time_limit(120s)
-  _ = compare_at_full_size(seed, temper)
+  _ = compare_with_model(seed, :full, temper)
 }
 
 test "the calm grids have feedback, long delays, and results that still vary at the end" {
   set_time_limit(120s)
-  runs = List.filled_by(12, seed => compare_at_full_size(u64(seed), :calm))
+  runs = List.filled_by(12, seed => compare_with_model(u64(seed), :full, :calm))
   lively = runs.filter(((_, outcome)) => outcome.results.any(results => {
     Set.of(results[512..].map(item => item.number)).size > 5
   }))
