@@ -43,3 +43,24 @@ test "words are listed in both forms, whichever they were written in" with scena
     ]
   })
 }
+
+test "a word in binary may have underscores, and each cell's words are numbered" with scenarios {
+  grid = """
+    grid 1 2 period 2
+    input a west 0
+    output y east 0
+    cell 0 0 start 0: mac west -2 self; 0b1001_0101_0000_0000_0000000000000000
+    cell 0 1: 0x64601000
+
+    """
+  with_tool(() => {
+    write_file("binary", grid)
+    expect output_of("words binary") == """
+      cell  word  bits        meaning
+      0 0   0     0x5465fffe  mac west -2 self
+      0 0   1     0x95000000  abs self
+      0 1   0     0x64601000  scale west 4096
+
+      """
+  })
+}

@@ -1,7 +1,7 @@
 // Which row a result belongs to, with a declared delay and without one.
 
 import server/scenarios { CommandResult, run_command, write_file }
-import ./helpers { expect_results, wave, with_tool }
+import ./helpers { expect_results, one_cell, run_grid, wave, with_tool }
 
 test "a select with a constant condition gives each row the result that it chose" with scenarios {
   // `a` crosses three cells, and `b`, which is passed over, would cross only one.
@@ -69,6 +69,15 @@ test "a delay that's too short is told the shortest" with scenarios {
     expect run_command("{each("run", "words")} hasty", input: "0 0\n") == CommandResult {
       exit_code: 1,
       stderr: "grid: configuration: output next needs a delay of at least 6 in phase 0\n",
+    }
+  })
+}
+
+test "an output is refused if a select always passes over its only input" with scenarios {
+  with_tool(() => {
+    expect run_grid(one_cell.replace("pass west", "select 1 1 west"), "1\n") == CommandResult {
+      exit_code: 1,
+      stderr: "grid: configuration: no input reaches output y in phase 0\n",
     }
   })
 }

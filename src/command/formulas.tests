@@ -7,6 +7,28 @@ import ../random_formulas
 import ../random_grids { any_number, stream_text }
 import ./helpers { expect_results, output_of, wave_formulas, with_tool }
 
+test "a layout is printed a column at a time, with the names that its cells compute"
+    with scenarios {
+  with_tool(() => {
+    write_file("rise", "input a\nrise = a[1] - a\noutput y = abs(rise)\n")
+    expect output_of("layout rise") == """
+      grid 3 3 period 2
+      input a west 1
+      output y east 1 delay 8
+
+      cell 0 0: hold; pass south
+      cell 1 0: pass west; pass north
+      cell 2 0: hold; pass north
+
+      cell 1 1: pass west; sub south self  # computes rise
+      cell 2 1: pass west; hold
+
+      cell 1 2: pass west; abs self  # computes y
+
+      """
+  })
+}
+
 test "a mistake in the formulas is told with its line and name" with scenarios {
   with_tool(() => {
     write_file("buoy", "input push\noutput heave = scale(heave[-1], 14336) + push\n")

@@ -48,6 +48,33 @@ test "a comment that goes on after a lone CR is a mistake" with scenarios {
   })
 }
 
+test "a line's number counts comments and blank lines, after a byte-order mark" with scenarios {
+  start = "\u{feff}# sea\r\n\r\n"
+  with_tool(() => {
+    write_file("formulas", "{start}input a\r\noutput y = a # one\routput z = -a\r\n")
+    expect run_command("layout formulas")
+      == CommandResult { exit_code: 1, stderr: "grid: formulas: line 4: {lone_cr}\n" }
+
+    write_file("twice", "{start}{one_cell}cell 0 0: hold")
+    expect run_command("words twice") == CommandResult {
+      exit_code: 1,
+      stderr: "grid: configuration: line 7: that cell is already configured\n",
+    }
+  })
+}
+
+test "a lone CR is reported ahead of a mistake in its own line, but not in an earlier one"
+    with scenarios {
+  (command, kind) = each(("words", "configuration"), ("layout", "formulas"))
+  with_tool(() => {
+    write_file("same", "wire # one\rtwo\n")
+    expect run_command("{command} same").stderr == "grid: {kind}: line 1: {lone_cr}\n"
+
+    write_file("later", "wire\n# one\rtwo\n")
+    expect run_command("{command} later").stderr.starts_with("grid: {kind}: line 1: expected ")
+  })
+}
+
 test "a stream of lone CRs is told so, even if it's too long for one line" with scenarios {
   with_tool(() => {
     expect run_command("run adder", input: "# buoy\r{"1 2\r".repeat(50_000)}")

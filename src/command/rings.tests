@@ -1,10 +1,14 @@
 // `run --ring`.
 
+import file_details
+import io
 import random
-import server/scenarios { CommandResult, write_file }
+import server/scenarios { CommandResult, run_command, write_file }
 import ../model { Timed }
 import ../random_grids { Temper, any_machine, any_stream, config_text, declare_delays, stream_text }
-import ./helpers { adder, expect_results, output_of, run_grid, wave, wave_formulas, with_tool }
+import ./helpers {
+  adder, expect_results, one_cell, output_of, run_grid, wave, wave_formulas, with_tool,
+}
 
 // Adds a ring's rows by hand, from the ends of enough copies of the stream.
 fn with_added_rows(stream: [List<Timed>], margin: Size) -> List<List<Timed>> {
@@ -38,6 +42,13 @@ test "a ring adds only rows, and beyond them the inputs are invalid" with scenar
   text = "input a b\noutput p = a[-3]\noutput q = a[3]\noutput r = b[-1]\n"
   samples = "\u{feff}# a b\r\n1 10\r\n2 20\r\n\r\n3 30\r\n4 40\r\n5 x\r\n\r\n# end"
   expect_results(text, samples, "x 4 x\n4 5 10\n5 1 20\n1 2 30\n2 x 40\n", "--formulas --ring 2")
+}
+
+test "a ring reads `-` as standard input, with its late and invalid samples" with scenarios {
+  with_tool(() => {
+    write_file("sides", "input a\noutput back = a[-1]\noutput ahead = a[1]\n")
+    expect output_of("run --formulas --ring 1 sides -", "1\n2@9\nx\n4") == "4 2\n1 x\n2 4\nx 1\n"
+  })
 }
 
 test "feedback and pauses take in a ring's added rows" with scenarios {
@@ -110,5 +121,27 @@ test "a ring that runs out of ticks prints only its own finished rows" with scen
       exit_code: 1,
       stderr: "grid: samples: line 5: expected one sample for each input\n",
     }
+  })
+}
+
+test "a ring whose file is missing exits with 2" with scenarios {
+  with_tool(() => {
+    write_file("one", one_cell)
+    expect run_command("run --ring 1 one missing.txt")
+      == CommandResult { exit_code: 2, stderr: "grid: \"missing.txt\": no such file or folder\n" }
+  })
+}
+
+test "a long piped ring is told what to do about another user's folder" with scenarios {
+  stderr = """
+    grid: the temporary folder is owned by another user, so set TMPDIR or give a file
+    grid: "/tmp/grid-spool": access is denied
+
+    """
+  with_tool(() => {
+    io.make_private_folders("/tmp/grid-spool")
+    file_details.chown("/tmp/grid-spool", 1234, none)
+    expect run_command("run --ring 1 adder", input: "1 2\n".repeat(44_000))
+      == CommandResult { exit_code: 2, stderr }
   })
 }

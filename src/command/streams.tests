@@ -3,7 +3,7 @@
 import random
 import server/scenarios { CommandResult, becomes_true, run_command, start_command, write_file }
 import ../random_grids { Temper, any_machine, any_stream, config_text, declare_delays, stream_text }
-import ./helpers { adder, output_of, with_tool }
+import ./helpers { adder, expect_results, output_of, with_tool }
 
 test "samples come from a file or standard input" with scenarios {
   with_tool(() => {
@@ -20,6 +20,16 @@ test "late samples and slow readers change only the ticks" with scenarios {
     expect output_of("run adder --ticks", "1 2\n3 x@9\n5 6\n") == "3@10\nx@11\n11@12\n"
     expect output_of("run adder in --ticks --queue 1 --read-every 7") == "3@2\nx@3\n11@10\n"
   })
+}
+
+test "a running total that overflows stays invalid, and still has its ticks" with scenarios {
+  total = """
+    grid 1 1
+    input a west 0
+    output total east 0
+    cell 0 0 start 2147483640: add self west
+    """
+  expect_results(total, "3\n4@5\n1\n-9\n", "2147483643@5\n2147483647@6\nx@7\nx@8\n", "--ticks")
 }
 
 test "results are printed while the input is still open, even if a line comes in pieces"
@@ -42,6 +52,17 @@ test "the rows before a bad line get their results" with scenarios {
   with_tool(() => {
     expect run_command("run adder", input: "1 2\n\n{line}\n5 6\n")
       == CommandResult { exit_code: 1, stdout: "3\n", stderr: "grid: samples: line 3: {message}\n" }
+  })
+}
+
+test "if the rows before a bad line run out of ticks, that's what is reported" with scenarios {
+  with_tool(() => {
+    expect run_command("run adder", input: "1 1\n2 2\n3 3@999999999999999999\nfour\n")
+      == CommandResult {
+        exit_code: 1,
+        stdout: "2\n",
+        stderr: "grid: the run would last over 10^18 ticks\n",
+      }
   })
 }
 
