@@ -2,17 +2,13 @@
 """Checks that the built program, $PROGRAM, runs large formulas or refuses them, within seconds."""
 import os
 import random
-import resource
 import subprocess
+
+from helpers import cpu_seconds
 
 ROWS = 3_000
 ALLOWED_SECONDS = 10  # Of processor time. Most take well under one.
 rng = random.Random(1)
-
-
-def cpu_seconds():
-    usage = resource.getrusage(resource.RUSAGE_CHILDREN)
-    return usage.ru_utime + usage.ru_stime
 
 
 def grid(arguments, formulas, samples=""):

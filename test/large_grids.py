@@ -1,17 +1,13 @@
 #!/usr/bin/env python3
 """Checks that the built program, $PROGRAM, loads a grid in a time that's in step with its size."""
 import os
-import resource
 import subprocess
+
+from helpers import cpu_seconds
 
 SMALL, LARGE = 2_000, 64_000
 ALLOWED_SLOWDOWN = 6  # For each item. Comparing every item with every other would make it 32.
 CORNER = "input a west 0\noutput b north 0\ncell 0 0: pass west\n"
-
-
-def cpu_seconds():
-    usage = resource.getrusage(resource.RUSAGE_CHILDREN)
-    return usage.ru_utime + usage.ru_stime
 
 
 def seconds_per_item(shape, size):

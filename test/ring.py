@@ -7,8 +7,9 @@ from concurrent.futures import ThreadPoolExecutor
 from contextlib import suppress
 from pathlib import Path
 
-PIPE = subprocess.PIPE
-RUN = [os.environ["PROGRAM"], "run", "--formulas", "sides.formulas"]
+from helpers import expect_batches, expect_end, expect_fixed_memory, feed, start
+
+RUN = ["run", "--formulas", "sides.formulas"]
 RING = [*RUN, "--ring", "10000"]
 
 # A lap is too long for a spool's buffer. Any number of laps in a ring give the same results each.
@@ -22,7 +23,8 @@ os.mkdir("temp")
 os.environ["TMPDIR"] = os.path.abspath("temp")
 
 
-def run(command, samples=b"", **variables):
+def run(arguments, samples=b"", **variables):
+    command = [os.environ["PROGRAM"], *arguments]
     return subprocess.run(command, input=samples, capture_output=True, env=os.environ | variables)
 
 
@@ -30,28 +32,20 @@ def expect_one_lap(outcome):
     assert outcome.returncode == 0 and outcome.stdout == RESULTS, outcome.stderr
 
 
-def peak_kilobytes(laps, from_file):
+def expect_laps(laps, from_file):
+    """Runs a ring of that many laps, and returns its peak memory before the last."""
     Path("sea").write_bytes(LAP * laps)
-    command = [*RING, "sea" if from_file else "-"]
-    grid = subprocess.Popen(command, stdin=PIPE, stdout=PIPE, stderr=PIPE)
-    grid.stdin.write(b"" if from_file else LAP * laps)
-    grid.stdin.close()
-    for lap in range(laps):
-        # Until the last lap is read, the program is alive and waiting to write it.
-        with open(f"/proc/{grid.pid}/status") as status:
-            peak = next(int(line.split()[1]) for line in status if line.startswith("VmHWM"))
-        assert grid.stdout.read(len(RESULTS)) == RESULTS, f"lap {lap} is wrong"
-
-    assert grid.stdout.read() == b"", "there are too many results"
-    report = grid.stderr.read().decode()
-    assert grid.wait() == 0 and f"rows    {laps * ROWS + 20_000}," in report, report
-    return peak
+    grid = start(*RING, "sea" if from_file else "-")
+    feed(grid, [] if from_file else [LAP] * laps)
+    peaks = expect_batches(grid, [RESULTS] * (laps - 1))
+    report = expect_end(grid, RESULTS)
+    assert f"rows    {laps * ROWS + 20_000}," in report, report
+    return peaks[-1]
 
 
 def check_fixed_memory():
     for from_file in True, False:
-        short, long = peak_kilobytes(3, from_file), peak_kilobytes(40, from_file)
-        assert long - short < 1024, f"memory grew from {short} KB to {long} KB"
+        expect_fixed_memory([expect_laps(3, from_file), expect_laps(40, from_file)])
 
 
 def check_runs_at_once():
@@ -104,7 +98,7 @@ def check_missing_temporary_folder():
 def check_file_that_changes():
     for last_line in b"12345\n", b"#####\n", b"oops!\n":
         Path("sea").write_bytes(LAP * 5)
-        grid = subprocess.Popen([*RING, "sea"], stdout=PIPE, stderr=PIPE)
+        grid = start(*RING, "sea")
         grid.stdout.read(1)  # The second reading has begun, and soon waits for this pipe.
         with open("sea", "r+b") as sea:
             sea.seek(-len(last_line), os.SEEK_END)
