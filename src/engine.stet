@@ -1,7 +1,7 @@
 // Computes the grid's values, for a block of rotations at a time.
 //
-// Each input, constant and node has a lane in memory, with its value for every rotation of the
-// block. A node outside a feedback loop fills its whole lane in one vectorized sweep, and only the
+// Each input, constant and node has a track in memory, with its value for every rotation of the
+// block. A node outside a feedback loop fills its whole track in one vectorized sweep, and only the
 // nodes of a loop have to take turns. Pauses change no value, so they're left to timing.stet.
 
 part proofs/engine
@@ -19,10 +19,10 @@ pub data Usage { computed: Int = 0, routed: Int = 0, overflowed: Int = 0 }
 data Tally { had_operands: Int = 0, valid: Int = 0 }
 
 // A node, with the addresses that it reads and writes in a block's first rotation.
-data Step { operation: Operation, operands: [Size; 3], lane: Size, tally: Tally = Tally {} }
+data Kernel { operation: Operation, operands: [Size; 3], track: Size, tally: Tally = Tally {} }
 
-// `cells` has the position of each step, which is kept out of the way of the hot loop.
-data Stage { steps: List<Step>, cells: List<Position>, has_feedback: Bool }
+// `cells` has the position of each kernel, which is kept out of the way of the hot loop.
+data Stage { kernels: List<Kernel>, cells: List<Position>, has_feedback: Bool }
 
 pub type Engine {
   pub readonly block_size: Size,
@@ -30,91 +30,93 @@ pub type Engine {
   pub readonly last_block_size: Size = 0,
   memory: List<Value>,
   stages: List<Stage>,
-  input_lanes: List<Size>,
+  input_tracks: List<Size>,
   output_addresses: List<Size>,
   pub readonly flow: ProofOnly<Dataflow>,
   pub readonly rows: ProofOnly<List<List<Sample>>> = proof_only([]),  // All that have been loaded.
-  lanes: ProofOnly<Map<Operand, Size>>,
+  tracks: ProofOnly<Map<Operand, Size>>,
 }
   claim @uncomputed <= @block_size and @last_block_size <= @block_size
   claim @uncomputed + @last_block_size <= @rows.size
-  claim are_apart(@lanes, @block_size)
-  claim has_stages_of(@flow, @lanes, @stages)
-  claim has_ports_of(@flow, @lanes, @input_lanes, @output_addresses)
-  // Each lane has the processor's values: an input's for the next block, and a node's for the last.
+  claim are_apart(@tracks, @block_size)
+  claim has_stages_of(@flow, @tracks, @stages)
+  claim has_ports_of(@flow, @tracks, @input_tracks, @output_addresses)
+  // A track has the processor's values: an input's for the next block, and a node's for the last.
   claim is_between_blocks(@next_block(), @memory)
 
-// Hands out lanes. The item before a node's lane has its last value from the block before.
-type Layout {
+// Hands out tracks. The item before a node's track has its last value from the block before.
+type Allocator {
   config: read Config,
   block_size: Size,
   memory: List<Value> = [],
-  lanes: Map<Operand, Size> = Map(),
+  tracks: Map<Operand, Size> = Map(),
 }
-  claim are_apart(@lanes, @block_size)
-  claim every operand, lane in @lanes {
-    lane >= 1
-      and lane + @block_size <= @memory.size
-      and every at in lane - 1..lane + @block_size { @memory[at] == first_value(@config, operand) }
+  claim are_apart(@tracks, @block_size)
+  claim every operand, track in @tracks {
+    track >= 1
+      and track + @block_size <= @memory.size
+      and every at in track - 1..track + @block_size {
+        @memory[at] == first_value(@config, operand)
+      }
   }
 
-fn Layout.add(edit self, operand: Operand) {
+fn Allocator.add(edit self, operand: Operand) {
   claim identical(@config, old @config) and @block_size == old @block_size
 
-  if @lanes.has(operand) { return }
+  if @tracks.has(operand) { return }
   start = match operand {
     :fixed(constant) => constant
     :input(_) => value.invalid
     :computed(slot) => @config.cells[slot.cell].start
   }
 
-  @lanes[operand] = @memory.size + 1
+  @tracks[operand] = @memory.size + 1
   @memory.grow_by(@block_size + 1, start)
 }
 
 // What the last phase computes is read in the next rotation, so its readers are one item behind.
-fn Layout.read_address(self, operand: Operand) -> Size {
-  claim is_read_at(@config, @lanes, operand, result)
+fn Allocator.read_address(self, operand: Operand) -> Size {
+  claim is_read_at(@config, @tracks, operand, result)
 
   is_behind = operand is :computed(slot) and slot.phase == @config.period - 1
-  @lanes[operand] - Int(is_behind)
+  @tracks[operand] - Int(is_behind)
 }
 
-fn Layout.step(self, node: Node) -> Step {
-  claim is_step_of(@config, @lanes, node, result)
+fn Allocator.kernel(self, node: Node) -> Kernel {
+  claim is_kernel_of(@config, @tracks, node, result)
 
   [a, b, c] = node.operands
-  Step {
+  Kernel {
     operation: node.operation,
     operands: [@read_address(a), @read_address(b), @read_address(c)],
-    lane: @lanes[:computed(node.slot)],
+    track: @tracks[:computed(node.slot)],
   }
 }
 
-fn Layout.stage(self, group: Group) -> Stage {
-  claim is_stage_of(@config, @lanes, group, result)
+fn Allocator.stage(self, group: Group) -> Stage {
+  claim is_stage_of(@config, @tracks, group, result)
 
   Stage {
-    steps: group.nodes.map(node => @step(node)),
+    kernels: group.nodes.map(node => @kernel(node)),
     cells: group.nodes.map(node => node.slot.cell),
     has_feedback: group.has_feedback,
   }
 }
 
-fn lay_out(flow: Dataflow, block_size: Size) -> Layout {
+fn allocate_tracks(flow: Dataflow, block_size: Size) -> Allocator {
   claim identical(result.config, flow.config) and result.block_size == block_size
 
-  var layout = Layout { config: flow.config, block_size }
-  for input in 0..flow.config.inputs.size { layout.add(:input(input)) }
+  var allocator = Allocator { config: flow.config, block_size }
+  for input in 0..flow.config.inputs.size { allocator.add(:input(input)) }
   for group in flow.groups {
     for node in group.nodes {
-      // Operands get their lanes first, since a sweep needs them to lie below its own.
-      for operand in node.operands { layout.add(operand) }
-      layout.add(:computed(node.slot))
+      // Operands get their tracks first, since a sweep needs them to lie below its own.
+      for operand in node.operands { allocator.add(operand) }
+      allocator.add(:computed(node.slot))
     }
   }
 
-  layout
+  allocator
 }
 
 pub fn Engine.new(flow: Dataflow, block_size: Size) -> Engine {
@@ -122,29 +124,29 @@ pub fn Engine.new(flow: Dataflow, block_size: Size) -> Engine {
   claim identical(result.flow, flow) and result.block_size == block_size
   claim result.rows.is_empty() and result.uncomputed == 0
 
-  var layout = lay_out(flow, block_size)
-  stages = flow.groups.map(group => layout.stage(group))
-  input_lanes = List.filled_by(flow.config.inputs.size, i => layout.lanes[:input(i)])
-  output_addresses = flow.taps.map(tap => layout.read_address(:computed(tap.source)))
-  spec lanes = layout.lanes
+  var allocator = allocate_tracks(flow, block_size)
+  stages = flow.groups.map(group => allocator.stage(group))
+  input_tracks = List.filled_by(flow.config.inputs.size, i => allocator.tracks[:input(i)])
+  output_addresses = flow.taps.map(tap => allocator.read_address(:computed(tap.source)))
+  spec tracks = allocator.tracks
   proof starts_between_blocks(
-    Block { flow, lanes, size: block_size, rows: [], first: 0, rotations: 0, last_rotations: 0 },
-    layout.memory,
+    Block { flow, tracks, size: block_size, rows: [], first: 0, rotations: 0, last_rotations: 0 },
+    allocator.memory,
   )
   Engine {
     block_size,
-    memory: take layout.memory,
+    memory: take allocator.memory,
     stages,
-    input_lanes,
+    input_tracks,
     output_addresses,
     flow: proof_only(flow),
-    lanes: proof_only(lanes),
+    tracks: proof_only(tracks),
   }
 }
 
 // Adds a rotation to the next block, with a sample for each input.
 pub fn Engine.load(edit self, row: [Sample]) {
-  require @uncomputed < @block_size, row.size == @input_lanes.size
+  require @uncomputed < @block_size, row.size == @input_tracks.size
   claim @rows == old @rows + [row] and @uncomputed == old @uncomputed + 1
   claim identical(@flow, old @flow) and @block_size == old @block_size
   claim never allocates
@@ -154,7 +156,7 @@ pub fn Engine.load(edit self, row: [Sample]) {
   for i, sample in row {
     invariant is_loaded_to(block, before, @memory, row, i)
 
-    @memory[@input_lanes[i] + @uncomputed] = sample.value
+    @memory[@input_tracks[i] + @uncomputed] = sample.value
   }
 
   proof loading_adds_a_row(block, before, @memory, row)
@@ -186,7 +188,7 @@ pub fn Engine.run_block(edit self) {
 
   spec block = @next_block()
   for group, edit stage in @stages {
-    invariant has_stages_of(@flow, @lanes, @stages)
+    invariant has_stages_of(@flow, @tracks, @stages)
     invariant is_at_stage(block, @memory, group)
 
     run_stage(
@@ -215,38 +217,47 @@ inline fn run_stage(
     and rotations == block.rotations
     and last_rotations == block.last_rotations
   proved require 0 <= group < block.flow.groups.size
-    and is_stage_of(block.flow.config, block.lanes, block.flow.groups[group], stage)
+    and is_stage_of(block.flow.config, block.tracks, block.flow.groups[group], stage)
   proved require is_at_stage(block, memory, group)
-  claim is_stage_of(block.flow.config, block.lanes, block.flow.groups[group], stage)
+  claim is_stage_of(block.flow.config, block.tracks, block.flow.groups[group], stage)
   claim is_at_stage(block, memory, group + 1)
 
-  for index, step in stage.steps {
+  for index, kernel in stage.kernels {
     invariant has_reached(block, memory, Progress { group, carried: index })
 
     spec before = memory
-    memory[step.lane - 1] = memory[step.lane - 1 + last_rotations]
-    proof carry_is_right(block, before, memory, group, index, step)
+    memory[kernel.track - 1] = memory[kernel.track - 1 + last_rotations]
+    proof carry_is_right(block, before, memory, group, index, kernel)
   }
 
   if stage.has_feedback {
-    take_turns(edit stage.steps, edit memory, rotations, block, group)
+    take_turns(edit stage.kernels, edit memory, rotations, block, group)
   } else {
-    spec start = Progress { group, carried: stage.steps.size, goal: rotations }
-    for index, edit step in stage.steps {
-      invariant are_steps_of(block.flow.config, block.lanes, block.flow.groups[group], stage.steps)
+    spec start = Progress { group, carried: stage.kernels.size, goal: rotations }
+    for index, edit kernel in stage.kernels {
+      invariant are_kernels_of(
+        block.flow.config,
+        block.tracks,
+        block.flow.groups[group],
+        stage.kernels,
+      )
 
-      // The steps before this one have filled their lanes.
+      // The kernels before this one have filled their tracks.
       invariant has_reached(block, memory, Progress { ..start, index })
 
       spec before = memory
-      sweep(edit step, memory[..step.lane], edit memory[step.lane..step.lane + rotations])
-      proof step_is_right(block, before, memory, Progress { ..start, index }, step)
+      sweep(
+        edit kernel,
+        memory[..kernel.track],
+        edit memory[kernel.track..kernel.track + rotations],
+      )
+      proof kernel_is_right(block, before, memory, Progress { ..start, index }, kernel)
     }
   }
 }
 
 fn take_turns(
-  edit steps: [Step],
+  edit kernels: [Kernel],
   edit memory: [Value],
   rotations: Size,
   block: ProofOnly<Block>,
@@ -254,45 +265,45 @@ fn take_turns(
 ) {
   proved require is_sound(block) and rotations == block.rotations
   proved require 0 <= group < block.flow.groups.size
-    and are_steps_of(block.flow.config, block.lanes, block.flow.groups[group], steps)
-  proved require has_reached(block, memory, Progress { group, carried: steps.size })
-  claim are_steps_of(block.flow.config, block.lanes, block.flow.groups[group], steps)
-  claim has_reached(block, memory, Progress { group, carried: steps.size, done: rotations })
+    and are_kernels_of(block.flow.config, block.tracks, block.flow.groups[group], kernels)
+  proved require has_reached(block, memory, Progress { group, carried: kernels.size })
+  claim are_kernels_of(block.flow.config, block.tracks, block.flow.groups[group], kernels)
+  claim has_reached(block, memory, Progress { group, carried: kernels.size, done: rotations })
 
   for rotation in 0..rotations {
-    spec start = Progress { group, carried: steps.size, done: rotation, goal: rotation + 1 }
-    for index, edit step in steps {
-      // The steps before this one are a rotation ahead of the rest.
+    spec start = Progress { group, carried: kernels.size, done: rotation, goal: rotation + 1 }
+    for index, edit kernel in kernels {
+      // The kernels before this one are a rotation ahead of the rest.
       invariant has_reached(block, memory, Progress { ..start, index })
 
       spec before = memory
-      a = memory[step.operands[0] + rotation]
-      b = memory[step.operands[1] + rotation]
-      c = memory[step.operands[2] + rotation]
-      memory[step.lane + rotation] =
-        specialize(step.operation, operation => step.tally.apply(operation, a, b, c))
-      proof step_is_right(block, before, memory, Progress { ..start, index }, step)
+      a = memory[kernel.operands[0] + rotation]
+      b = memory[kernel.operands[1] + rotation]
+      c = memory[kernel.operands[2] + rotation]
+      memory[kernel.track + rotation] =
+        specialize(kernel.operation, operation => kernel.tally.apply(operation, a, b, c))
+      proof kernel_is_right(block, before, memory, Progress { ..start, index }, kernel)
     }
   }
 }
 
-simd fn sweep(edit step: Step, below: [Value], edit lane: [Value]) {
-  claim identical(step, Step { ..old step, tally: step.tally })
-  claim every operand in step.operands { operand + lane.size <= below.size }
-  claim every i, computed in lane {
-    computed == step.operation.apply(
-      below[step.operands[0] + i],
-      below[step.operands[1] + i],
-      below[step.operands[2] + i],
+simd fn sweep(edit kernel: Kernel, below: [Value], edit track: [Value]) {
+  claim identical(kernel, Kernel { ..old kernel, tally: kernel.tally })
+  claim every operand in kernel.operands { operand + track.size <= below.size }
+  claim every i, computed in track {
+    computed == kernel.operation.apply(
+      below[kernel.operands[0] + i],
+      below[kernel.operands[1] + i],
+      below[kernel.operands[2] + i],
     )
   }
 
-  a = below[step.operands[0]..][..lane.size]
-  b = below[step.operands[1]..][..lane.size]
-  c = below[step.operands[2]..][..lane.size]
-  step.tally = specialize(step.operation, operation => {
-    var tally = step.tally
-    for i in 0..lane.size { lane[i] = tally.apply(operation, a[i], b[i], c[i]) }
+  a = below[kernel.operands[0]..][..track.size]
+  b = below[kernel.operands[1]..][..track.size]
+  c = below[kernel.operands[2]..][..track.size]
+  kernel.tally = specialize(kernel.operation, operation => {
+    var tally = kernel.tally
+    for i in 0..track.size { track[i] = tally.apply(operation, a[i], b[i], c[i]) }
     tally
   })
 }
@@ -325,13 +336,13 @@ inline fn specialize<T>(operation: Operation, run: fn(Operation) -> T) -> T {
 pub fn Engine.usage(self) -> Map<Position, Usage> {
   var by_cell = Map<Position, Usage>()
   for stage in @stages {
-    for i, step in stage.steps {
+    for i, kernel in stage.kernels {
       edit usage = by_cell.get_or_insert(stage.cells[i], Usage {})
-      usage.overflowed += step.tally.had_operands - step.tally.valid
-      match step.operation {
+      usage.overflowed += kernel.tally.had_operands - kernel.tally.valid
+      match kernel.operation {
         :hold => {}
-        :pass => usage.routed += step.tally.valid
-        else => usage.computed += step.tally.valid
+        :pass => usage.routed += kernel.tally.valid
+        else => usage.computed += kernel.tally.valid
       }
     }
   }
