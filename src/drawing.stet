@@ -76,7 +76,7 @@ fn Drawing.add_job(edit self, job: Size, lane: Int, column: Size) -> Text {
   match @plan.jobs[job].action {
     :input(_) => panic("an input starts on the west edge")
     :constant => @cell(position.neighbor(:north)).start = start
-    :delay(_, delay) => @add_delay(delay, position, start)
+    :detour(_, rows_back) => @add_detour(rows_back, position, start)
     :compute(operation, arguments) => {
       if @plan.jobs[job].term is :step(index, _) { @cell(position).step = index }
       operands = arguments.map(argument => match argument {
@@ -92,11 +92,11 @@ fn Drawing.add_job(edit self, job: Size, lane: Int, column: Size) -> Text {
   "pass north"
 }
 
-// `end` is the cell of the first lane that gets the delayed value.
-fn Drawing.add_delay(edit self, delay: Size, end: Position, start: Value) {
+// `end` is the cell of the first lane that the value comes back to.
+fn Drawing.add_detour(edit self, rows_back: Size, end: Position, start: Value) {
   height = @schedule.yard_height
-  var previous = Position { ..end, column: end.column + 1 - yard.width(delay, height) }
-  for link in yard.chain(delay, height, previous) {
+  var previous = Position { ..end, column: end.column + 1 - yard.width(rows_back, height) }
+  for link in yard.chain(rows_back, height, previous) {
     side = Side.all.first_where(side => link.position.neighbor(side) == previous)
       else panic("a chain is unbroken")
     @add_relay(link.position, link.phase, side, start)

@@ -2,15 +2,16 @@
 //
 // The samples of a row cross the grid side by side, with all that's worked out from them. A value
 // that travels with them may belong to an earlier row, and its age is by how many rows. So
-// `a[1] - a` is computed at age 1, from `a` at ages 0 and 1.
+// `a[1] - a` is computed at age 1, from `a` at ages 0 and 1. A detour makes a value older, by
+// keeping it back until a later row passes.
 
 import ./alu { Operation }
 import ./formulas { Formulas }
 import ./steps { Steps, Term }
 
-// Whether a step is computed as young as it can be, so that its result is delayed, or as old, so
+// Whether a step is computed as young as it can be, so that its result is kept back, or as old, so
 // that its operands are. Either can take far fewer cells than the other.
-pub type Timing = early | late
+pub type Strategy = early | late
 
 pub type Argument =
   | constant(i16)  // The word's own.
@@ -19,7 +20,7 @@ pub type Argument =
 pub type Action =
   | input(Size)
   | constant  // One that needs a cell to itself.
-  | delay(job: Size, rows: Size)
+  | detour(job: Size, rows: Size)
   | compute(Operation, List<Argument>)
 
 // `term` is the job's result, as seen from the row that it travels with.
@@ -32,7 +33,7 @@ pub data Plan { jobs: List<Job>, outputs: List<Size>, unused_inputs: Int }
 pub fn Job.needs(self) -> List<Size> {
   match @action {
     :input(_) | :constant => []
-    :delay(job, _) => [job]
+    :detour(job, _) => [job]
     :compute(_, arguments) => arguments.filter_map(argument => {
       :result(job) = argument else return none
       job
@@ -40,15 +41,15 @@ pub fn Job.needs(self) -> List<Size> {
   }
 }
 
-// The ages at which a step's value is needed, youngest first. Each is delayed from the one before.
-data Usage { ages: List<Int> = [], jobs: List<Size> = [] }
+// The ages at which a step's value is needed, youngest first. A detour leads from each to the next.
+data Demand { ages: List<Int> = [], jobs: List<Size> = [] }
 
-type Planner { steps: read Steps, usages: List<Usage>, depths: List<Int>, jobs: List<Job> = [] }
+type Planner { steps: read Steps, demands: List<Demand>, depths: List<Int>, jobs: List<Job> = [] }
 
-pub fn plan(formulas: Formulas, timing: Timing) -> Plan {
+pub fn plan(formulas: Formulas, strategy: Strategy) -> Plan {
   var planner = Planner {
     steps: formulas.steps,
-    usages: find_usages(formulas, timing),
+    demands: find_demands(formulas, strategy),
     depths: find_depths(formulas.steps),
   }
 
@@ -66,27 +67,27 @@ fn step_of(output: Term) -> Size {
   index
 }
 
-fn find_usages(formulas: Formulas, timing: Timing) -> List<Usage> {
-  var usages = List.filled(formulas.steps.list.size, Usage {})
+fn find_demands(formulas: Formulas, strategy: Strategy) -> List<Demand> {
+  var demands = List.filled(formulas.steps.list.size, Demand {})
   for output in formulas.outputs {
     index = step_of(output.term)
-    usages[index].ages.push(formulas.steps.list[index].reach)
+    demands[index].ages.push(formulas.steps.list[index].reach)
   }
 
   for index, step in reverse formulas.steps.list {
-    first_needed = usages[index].ages.min() else continue
-    age = if timing == :late and step.rule is :word(_, _) { first_needed } else { step.reach }
-    usages[index].ages.push(age)
-    usages[index].ages.sort()
-    usages[index].ages.dedup()
+    first_needed = demands[index].ages.min() else continue
+    age = if strategy == :late and step.rule is :word(_, _) { first_needed } else { step.reach }
+    demands[index].ages.push(age)
+    demands[index].ages.sort()
+    demands[index].ages.dedup()
 
     :word(_, operands) = step.rule else continue
     for operand in operands {
-      if operand is :step(source, offset) { usages[source].ages.push(age - offset) }
+      if operand is :step(source, offset) { demands[source].ages.push(age - offset) }
     }
   }
 
-  usages
+  demands
 }
 
 // The length of the longest chain of words that ends in each step.
@@ -108,19 +109,19 @@ fn depth(depths: [Int], term: Term) -> Int {
 
 // Returns the job that gives a step's value at an age, and first adds any that are missing.
 fn Planner.job_for(edit self, index: Size, age: Int) -> Size {
-  position = @usages[index].ages.partition_point(other => other < age)
-  for next in @usages[index].jobs.size..=position {
-    next_age = @usages[index].ages[next]
-    action: Action = match @usages[index].jobs.last() {
-      some(younger) => :delay(younger, next_age - @usages[index].ages[next - 1])
+  position = @demands[index].ages.partition_point(other => other < age)
+  for next in @demands[index].jobs.size..=position {
+    next_age = @demands[index].ages[next]
+    action: Action = match @demands[index].jobs.last() {
+      some(younger) => :detour(younger, next_age - @demands[index].ages[next - 1])
       none => @action_for(index, next_age)
     }
 
     job = @add(action, :step(index, -next_age))
-    @usages[index].jobs.push(job)
+    @demands[index].jobs.push(job)
   }
 
-  @usages[index].jobs[position]
+  @demands[index].jobs[position]
 }
 
 fn Planner.action_for(edit self, index: Size, age: Int) -> Action {

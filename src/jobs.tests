@@ -1,10 +1,11 @@
-fn jobs_of(lines: Str, timing: Timing = :early) -> Text {
-  described = plan(formulas.parse("input a b\n{lines}"), timing).jobs.map(job => match job.action {
-    :input(input) => "input {input}"
-    :constant => "constant"
-    :delay(source, rows) => "delay #{source} by {rows}"
-    :compute(operation, arguments) => "{operation.name} {arguments.map(describe).join(" ")}"
-  })
+fn jobs_of(lines: Str, strategy: Strategy = :early) -> Text {
+  described = plan(formulas.parse("input a b\n{lines}"), strategy).jobs
+    .map(job => match job.action {
+      :input(input) => "input {input}"
+      :constant => "constant"
+      :detour(source, rows) => "detour #{source} by {rows}"
+      :compute(operation, arguments) => "{operation.name} {arguments.map(describe).join(" ")}"
+    })
 
   described.join("; ")
 }
@@ -25,9 +26,9 @@ test "the deeper operand comes first" {
     == "input 1; sub 0 #0; abs #1; input 0; mul #3 2; sub #4 #2"
 }
 
-test "the rows of one name share a chain of delays, and the latest needs none" {
+test "the rows of one name share a chain of detours, and the latest needs none" {
   expect jobs_of("output y = mac(a[-1000], a[1000], a)")
-    == "input 0; delay #0 by 1000; delay #1 by 1000; mac #2 #0 #1"
+    == "input 0; detour #0 by 1000; detour #1 by 1000; mac #2 #0 #1"
   expect jobs_of("output y = a[7]") == "input 0"
 }
 
@@ -38,8 +39,8 @@ test "a constant has its own job unless the word has room for it" {
   expect jobs_of("output y = select(1, 1, a)") == "input 0; constant; select #1 1 #0"
 }
 
-test "early timing delays a step's result, and late timing its operand" {
+test "the early strategy keeps back a step's result, and the late one its operand" {
   line = "output y = abs(a[-9]) + a"
-  expect jobs_of(line, :early) == "input 0; abs #0; delay #1 by 9; add #2 #0"
-  expect jobs_of(line, :late) == "input 0; delay #0 by 9; abs #1; add #2 #0"
+  expect jobs_of(line, :early) == "input 0; abs #0; detour #1 by 9; add #2 #0"
+  expect jobs_of(line, :late) == "input 0; detour #0 by 9; abs #1; add #2 #0"
 }

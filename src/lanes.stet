@@ -3,7 +3,7 @@
 // The values of a row move east together, a column in each rotation, each in a lane of its own. A
 // cell takes its value from the west in phase 0. In phase 1 it keeps that, takes the one in the
 // next lane, or computes from those three. Two values cross by taking each other's lanes. Constants
-// and delayed values join the first lane from the yard, which is north of it.
+// and detours join the first lane from the yard, which is north of it.
 //
 // Values move north in the order that they're needed. So the operands of the first job that's left
 // always come together, and the lanes can't jam.
@@ -188,8 +188,8 @@ fn Router.try_start(edit self, job: Size) -> Bool {
     :input(_) => panic("an input starts on the west edge")
     :compute(_, _) => @try_finish(within_reach(job, sources[0], sources[sources.size - 1]))
     :constant => @try_start_in_yard(job, 1, 1)
-    :delay(_, delay) => sources[0] == 0
-      and @try_start_in_yard(job, yard.rows(delay, height), yard.width(delay, height))
+    :detour(_, rows_back) => sources[0] == 0
+      and @try_start_in_yard(job, yard.rows(rows_back, height), yard.width(rows_back, height))
   }
 }
 

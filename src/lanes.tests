@@ -24,7 +24,7 @@ test "words that don't need each other share a column" {
   expect borders_of("input a b c d\noutput y = a*b + c*d") == ["0 1 3 4", "2 . 5", ". 6"]
 }
 
-test "a delayed value leaves the lanes, and comes back to the first" {
+test "a detour leaves the lanes, and comes back to the first" {
   expect borders_of("input a b\noutput y = a[-4] + b") == ["0 2", "2", "2", "2", "1 2", "3"]
 }
 

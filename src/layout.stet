@@ -5,7 +5,7 @@ import ./config
 import ./dataflow { Dataflow }
 import ./drawing
 import ./formulas { FormulaError, Formulas }
-import ./jobs { Plan, Timing }
+import ./jobs { Plan, Strategy }
 import ./lanes { Schedule }
 
 // The grid runs on after the last row for its longest delay, and each of those cycles takes time
@@ -35,8 +35,8 @@ pub fn lay_out(formulas: Formulas, max_area: Int = 1_000_000) -> Layout {
 
 fn find_smallest(formulas: Formulas, max_area: Int) -> (Plan, Schedule)? {
   var smallest: (Plan, Schedule)? = none, limit = max_area
-  for timing in Timing.all {
-    plan = jobs.plan(formulas, timing)
+  for strategy in Strategy.all {
+    plan = jobs.plan(formulas, strategy)
     for height in yard_heights {
       schedule = lanes.route(plan, height, limit) else continue
       limit = schedule.area() - 1

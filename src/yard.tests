@@ -2,15 +2,15 @@ fn are_neighbors(a: Position, b: Position) -> Bool {
   (a.row - b.row).abs() + (a.column - b.column).abs() == 1
 }
 
-test "a chain is unbroken, fills its bounds, and comes back late by its delay" {
+test "a chain is unbroken, fills its bounds, and comes back the right number of rows late" {
   height = each(2, 3, 8, 64)
   start = Position { row: 0, column: 0 }
-  for delay in 1..=130 {
-    links = chain(delay, height, start)
-    end = Link { position: Position { row: 0, column: width(delay, height) - 1 }, phase: 1 }
+  for rows_back in 1..=130 {
+    links = chain(rows_back, height, start)
+    end = Link { position: Position { row: 0, column: width(rows_back, height) - 1 }, phase: 1 }
     expect Set.of(links.map(link => link.position)).size == links.size
     expect links.all(link => link.position.row < 0 <= link.position.column <= end.position.column)
-    expect links.map(link => -link.position.row).max() == rows(delay, height)
+    expect links.map(link => -link.position.row).max() == rows(rows_back, height)
 
     var last = Link { position: start, phase: 0 }, cycles = 0
     for link in links + [end] {
@@ -20,6 +20,6 @@ test "a chain is unbroken, fills its bounds, and comes back late by its delay" {
     }
 
     along_the_lane = 2 * end.position.column + 1
-    expect cycles == along_the_lane + 2 * delay
+    expect cycles == along_the_lane + 2 * rows_back
   }
 }
