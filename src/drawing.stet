@@ -3,13 +3,13 @@
 import ./config { Position, Side }
 import ./formulas { Formulas }
 import ./jobs { Plan }
-import ./lanes { Exit, Lanes, Schedule }
+import ./lanes { Exit, Lanes, Schedule, period }
 import ./value { Value }
 import ./yard
 
 data Cell {
   start: Value = value.invalid,
-  words: [Text; 2] = ["hold", "hold"],
+  words: [Text; period] = ["hold", "hold"],
   step: Size? = none,  // The step that it computes.
 }
 
@@ -25,7 +25,7 @@ pub fn draw(formulas: Formulas, plan: Plan, schedule: Schedule, delays: [Int]) -
   for column in 0..schedule.columns() { drawing.add_column(column) }
   for job, exit in schedule.exits { drawing.add_way_south(job, exit) }
 
-  size = "grid {schedule.rows()} {schedule.columns()} period 2\n"
+  size = "grid {schedule.rows()} {schedule.columns()} period {period}\n"
   "{size}{drawing.input_lines()}{drawing.output_lines(delays)}{drawing.cell_lines()}"
 }
 
@@ -108,7 +108,7 @@ fn Drawing.add_way_south(edit self, job: Size, exit: Exit) {
   if not @schedule.goes_south(exit) { return }
   top = @schedule.position(exit.lane, exit.column)
   for row in top.row + 1..@schedule.rows() {
-    @add_relay(Position { ..top, row }, (row - top.row) % 2, :north, @start_for(job))
+    @add_relay(Position { ..top, row }, (row - top.row) % period, :north, @start_for(job))
   }
 }
 

@@ -11,6 +11,8 @@ import ./value { Value }
 const max_operations = 5000
 const max_nesting = 1000
 
+const max_offset = 1000  // In rows, either way.
+
 const word_characters = ascii_set_where(c => c.is_letter() or c.is_digit() or c == '_')
 const functions = [Operation.scale, :mac, :min, :max, :abs, :less, :select]
 
@@ -203,12 +205,14 @@ fn parse_offset(name: Str, edit line: Scanner) -> Int {
   if not line.eat_token("[") { return 0 }
   sign = if line.eat_token("-") { -1 } else { 1 }
   if line.eat_word(word_characters).to_int() is some(rows)
-      and rows <= 1000
+      and rows <= max_offset
       and line.eat_token("]") {
     return sign * rows
   }
 
-  fail Mistake { message: "expected {name}[K], where K is a whole number from -1000 to 1000" }
+  fail Mistake {
+    message: "expected {name}[K], where K is a whole number from -{max_offset} to {max_offset}",
+  }
 }
 
 fn expected(what: Str, take rest: Scanner) -> Mistake {

@@ -12,6 +12,9 @@ import ./config { Position }
 import ./jobs { Plan }
 import ./yard { Height }
 
+// Every layout has two phases: one to move east, and one to change lanes or compute.
+pub const period = 2
+
 // The job whose result is in each lane, from north to south.
 pub type Lanes = List<Size?>
 
@@ -49,7 +52,7 @@ pub fn Schedule.cycles_to_leave(self, exit: Exit) -> Int {
     0
   }
 
-  2 * exit.column + rows_to_cross
+  period * exit.column + rows_to_cross
 }
 
 // A result that will leave the column, and the lanes in which it could do so.

@@ -9,7 +9,7 @@ import ./jobs { Plan, Strategy }
 import ./lanes { Schedule }
 
 // The grid runs on after the last row for its longest delay, and each of those cycles takes time
-// for every cell and every port. These limits keep that to seconds.
+// for every cell and every port. These limits keep that to about a minute at worst.
 const max_cell_cycles = 20_000_000_000
 const max_port_cycles = 1_000_000_000
 
@@ -27,7 +27,10 @@ pub fn lay_out(formulas: Formulas, max_area: Int = 1_000_000) -> Layout {
     message: "too large: the grid would have over {max_area} cells",
   }
 
-  text = drawing.draw(formulas, plan, schedule, find_delays(formulas, plan, schedule))
+  delays = find_delays(formulas, plan, schedule)
+  refuse_long_delays(formulas, delays, longest_allowed_delay(formulas, schedule))
+
+  text = drawing.draw(formulas, plan, schedule, delays)
   flow = Dataflow(config.parse(text))
   if not audit.passes(flow, formulas) { panic("a layout computes its formulas") }
   Layout { text, flow }
@@ -47,20 +50,28 @@ fn find_smallest(formulas: Formulas, max_area: Int) -> (Plan, Schedule)? {
   smallest
 }
 
+// A result waits for the latest row that it uses, and then crosses the grid with that row.
 fn find_delays(formulas: Formulas, plan: Plan, schedule: Schedule) -> List<Int> {
-  ports = formulas.inputs.size + formulas.outputs.size
-  limit = min(config.max_delay, min(max_cell_cycles / schedule.area(), max_port_cycles / ports))
   var delays = List<Int>()
   for i, output in formulas.outputs {
     rows_ahead = formulas.steps.reach(output.term) else panic("an output mentions an input")
-    delay = 2 * rows_ahead + schedule.cycles_to_leave(schedule.exits[plan.outputs[i]])
-    if delay > limit {
-      message = "too large: output {output.name} would have a delay of over {limit} cycles"
-      fail FormulaError { line_number: output.line_number, message }
-    }
-
-    delays.push(delay)
+    exit = schedule.exits[plan.outputs[i]]
+    delays.push(lanes.period * rows_ahead + schedule.cycles_to_leave(exit))
   }
 
   delays
+}
+
+fn longest_allowed_delay(formulas: Formulas, schedule: Schedule) -> Int {
+  ports = formulas.inputs.size + formulas.outputs.size
+  min(config.max_delay, min(max_cell_cycles / schedule.area(), max_port_cycles / ports))
+}
+
+fn refuse_long_delays(formulas: Formulas, delays: [Int], limit: Int) {
+  for i, output in formulas.outputs {
+    if delays[i] > limit {
+      message = "too large: output {output.name} would have a delay of over {limit} cycles"
+      fail FormulaError { line_number: output.line_number, message }
+    }
+  }
 }
