@@ -1,4 +1,4 @@
-// The rule for comments that configurations and streams share.
+// The rule for comments that configurations, formulas and streams share.
 
 pub const lone_cr_message = "a comment goes on after a CR, but lines end with LF or CR LF"
 

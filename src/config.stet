@@ -1,8 +1,7 @@
 // A configuration: the grid's size, its ports, and the words of its cells. README.md has the
 // syntax.
 
-import system
-import ./comments
+import ./statements { FileError, Mistake }
 import ./value { Value }
 import ./word { Word }
 
@@ -67,18 +66,6 @@ spec fn share_a_place(a: Port, b: Port) -> Bool {
   a.side == b.side and a.index == b.index and a.phase == b.phase
 }
 
-pub data ConfigError { line_number: Int?, message: Text }
-
-ConfigError is Shown {
-  fn text(self) -> LogLine {
-    message = system.unquoted_line(@message)
-    if @line_number is some(number) { "line {number}: {message}" } else { message }
-  }
-}
-
-// What's wrong with the line that's being read.
-type Mistake { message: Text }
-
 pub fn Position.neighbor(self, side: Side) -> Position {
   claim (result.row - @row).abs() + (result.column - @column).abs() == 1
 
@@ -111,26 +98,12 @@ pub fn Config.find_input(self, cell: Position, side: Side, phase: Size) -> Size?
 
 pub fn parse(text: Str) -> Config {
   var parsed: Config? = none
-  for index, line in text.lines() {
-    (statement, comment) = line.cut('#')
-    if comment is some(rest) and comments.hides_a_line(rest) {
-      fail ConfigError { line_number: index + 1, message: comments.lone_cr_message }
-    }
-
-    if statement.is_blank() { continue }
-    {
-      if edit parsed is some(config) {
-        config.add(statement)
-      } else {
-        parsed = parse_grid(statement)
-      }
-    } catch mistake {
-      fail ConfigError { line_number: index + 1, message: mistake.message }
-    }
-  }
+  statements.for_each(:configuration, text, (statement, _) => {
+    if edit parsed is some(config) { config.add(statement) } else { parsed = parse_grid(statement) }
+  })
 
   if parsed is some(config) and config.inputs.size > 0 and config.outputs.size > 0 { return config }
-  fail ConfigError { line_number: none, message: "a grid with an input and an output is needed" }
+  fail FileError { kind: :configuration, message: "a grid with an input and an output is needed" }
 }
 
 fn parse_grid(statement: Str) -> Config {

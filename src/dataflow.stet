@@ -5,8 +5,9 @@
 
 import graph
 import ./alu { Operation }
-import ./config { Config, ConfigError, Port, Position, Side }
+import ./config { Config, Port, Position, Side }
 import ./machine { Sample }
+import ./statements { FileError }
 import ./value { Value }
 import ./word { Source, Word }
 
@@ -226,18 +227,18 @@ fn Node.always_passes_over(self, which: Size) -> Bool {
 }
 
 // `delays` has the delay that the output would have in each phase.
-fn unreached(output: Port, delays: [Int?]) -> ConfigError {
+fn unreached(output: Port, delays: [Int?]) -> FileError {
   var message = "no input reaches output {output.name} in phase {output.phase}"
   if delays.find_where(delay => delay is not none) is some(phase) {
     message.add(", but one does in phase {phase}")
   }
 
-  ConfigError { line_number: none, message }
+  FileError { kind: :configuration, message }
 }
 
-fn too_soon(output: Port, shortest: Int) -> ConfigError {
+fn too_soon(output: Port, shortest: Int) -> FileError {
   message = "output {output.name} needs a delay of at least {shortest} in phase {output.phase}"
-  ConfigError { line_number: none, message }
+  FileError { kind: :configuration, message }
 }
 
 // The node does what its cell's word says in its phase.

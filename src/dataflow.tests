@@ -33,7 +33,7 @@ test "an output may declare any delay from its shortest in that phase" {
     expect delays(lines) == [3, declared]
   } else {
     message = "output b needs a delay of at least {declared + 3} in phase {declared}"
-    expect delays(lines) fails ConfigError { line_number: none, message }
+    expect delays(lines) fails FileError { kind: :configuration, line_number: none, message }
   }
 }
 
@@ -50,7 +50,7 @@ test "an output that no input reaches is refused" {
     "input a west 0",
     each("output b east 0", "output b east 0 delay 100"),
     cell,
-  ]) fails ConfigError { message: "no input reaches output b in phase 0", .. }
+  ]) fails FileError { kind: :configuration, message: "no input reaches output b in phase 0", .. }
 }
 
 test "groups follow the flow of values, and a feedback loop stays together" {
@@ -74,7 +74,8 @@ test "an output in the wrong phase is told of a right one" {
     "input a west 0",
     "output b east 0",
     "cell 0 0: pass west",
-  ]) fails ConfigError {
+  ]) fails FileError {
+    kind: :configuration,
     message: "no input reaches output b in phase 0, but one does in phase 1",
     ..,
   }

@@ -1,9 +1,8 @@
 // Reads a file of formulas into steps. README.md has the syntax.
 
 import scan { Scanner }
-import system
 import ./alu { Operation }
-import ./comments
+import ./statements { FileError, Mistake }
 import ./steps { Steps, Term }
 import ./value { Value }
 
@@ -26,45 +25,22 @@ pub type Formulas {
   operations: Int = 0,
 }
 
-pub data FormulaError { line_number: Int?, message: Text }
-
-FormulaError is Shown {
-  fn text(self) -> LogLine {
-    message = system.unquoted_line(@message)
-    if @line_number is some(number) { "line {number}: {message}" } else { message }
-  }
-}
-
-// What's wrong with the line that's being read.
-type Mistake { message: Text }
-
 pub fn parse(text: Str) -> Formulas {
   var formulas = Formulas {}
-  for index, line in text.lines() {
-    formulas.add_line(line, index + 1) catch failure {
-      message = match failure {
-        Mistake(mistake) => mistake.message
-        TooDeep(_) => "a formula may be nested only {max_nesting} deep"
-      }
-
-      fail FormulaError { line_number: index + 1, message }
+  statements.for_each(:formulas, text, (statement, line_number) => {
+    formulas.add(statement, line_number) catch TooDeep(_) {
+      fail Mistake { message: "a formula may be nested only {max_nesting} deep" }
     }
-  }
+  })
 
   if formulas.outputs.is_empty() {
-    fail FormulaError { line_number: none, message: "an output is needed" }
+    fail FileError { kind: :formulas, message: "an output is needed" }
   }
 
   formulas
 }
 
-fn Formulas.add_line(edit self, text: Str, line_number: Int) {
-  (statement, comment) = text.cut('#')
-  if comment is some(rest) and comments.hides_a_line(rest) {
-    fail Mistake { message: comments.lone_cr_message }
-  }
-
-  if statement.is_blank() { return }
+fn Formulas.add(edit self, statement: Str, line_number: Int) {
   var line = scan.new(statement)
   first = line.eat_word(word_characters)
   is_keyword = line.skip_to_token() != '='

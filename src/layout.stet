@@ -4,9 +4,10 @@ import ./audit
 import ./config
 import ./dataflow { Dataflow }
 import ./drawing
-import ./formulas { FormulaError, Formulas }
+import ./formulas { Formulas }
 import ./jobs { Plan, Strategy }
 import ./lanes { Schedule }
+import ./statements { FileError }
 
 // The grid runs on after the last row for its longest delay, and each of those cycles takes time
 // for every cell and every port. These limits keep that to about a minute at worst.
@@ -22,8 +23,8 @@ pub data Layout { text: Text, flow: Dataflow }
 pub fn lay_out(formulas: Formulas, max_area: Int = 1_000_000) -> Layout {
   claim if succeeds { audit.computes(result.flow, formulas) }
 
-  (plan, schedule) = find_smallest(formulas, max_area) else fail FormulaError {
-    line_number: none,
+  (plan, schedule) = find_smallest(formulas, max_area) else fail FileError {
+    kind: :formulas,
     message: "too large: the grid would have over {max_area} cells",
   }
 
@@ -71,7 +72,7 @@ fn refuse_long_delays(formulas: Formulas, delays: [Int], limit: Int) {
   for i, output in formulas.outputs {
     if delays[i] > limit {
       message = "too large: output {output.name} would have a delay of over {limit} cycles"
-      fail FormulaError { line_number: output.line_number, message }
+      fail FileError { kind: :formulas, line_number: output.line_number, message }
     }
   }
 }

@@ -44,7 +44,8 @@ test "a filter takes a few cells for each term, whichever end it begins with" {
 test "formulas that need too many cells are refused" {
   chain = formulas.parse("input a\noutput y = a + 1 + 2 + 3")
   expect lay_out(chain, max_area: 3) succeeds
-  expect lay_out(chain, max_area: 2) fails FormulaError {
+  expect lay_out(chain, max_area: 2) fails FileError {
+    kind: :formulas,
     line_number: none,
     message: "too large: the grid would have over 2 cells",
   }
@@ -59,7 +60,8 @@ test "an output that's finished leaves by the south edge, and frees its lane" {
 test "an output may look as far ahead as a delay can be declared" {
   text = "input a0\n" + List.filled_by(499, i => "a{i + 1} = a{i}[1000]\n").join("")
   expect layout_of("{text}output y = a499[999]").contains(" delay 1000000\n")
-  expect layout_of("{text}output y = a499[1000]") fails FormulaError {
+  expect layout_of("{text}output y = a499[1000]") fails FileError {
+    kind: :formulas,
     line_number: some(501),
     message: "too large: output y would have a delay of over 1000000 cycles",
   }
@@ -71,7 +73,8 @@ test "ports × delay may be up to 10^9, whether they're unused inputs or outputs
     + List.filled_by(249, i => "a{i + 1} = a{i}[1000]\n").join("")
     + List.filled_by(1998, i => "{port.replace(" p", " p{i}")}\n").join("")
   expect layout_of("{text}output y = a249[999]").contains(" delay 500000\n")
-  expect layout_of("{text}output y = a249[1000]") fails FormulaError {
+  expect layout_of("{text}output y = a249[1000]") fails FileError {
+    kind: :formulas,
     line_number: some(2249),
     message: "too large: output y would have a delay of over 500000 cycles",
   }

@@ -3,14 +3,15 @@
 
 import cli
 import io
-import ./config { ConfigError }
+import ./config
 import ./dataflow { Dataflow }
 import ./emulator { Emulator }
-import ./formulas { FormulaError }
+import ./formulas
 import ./layout { Layout }
 import ./report
 import ./ring { Margin }
 import ./row_reader { BadLine }
+import ./statements { FileError }
 import ./stream
 import ./timing { Count, OutOfTicks }
 
@@ -40,7 +41,7 @@ fn load(file: cli.File) -> Dataflow { Dataflow(config.parse(io.read_text(file.pa
 fn lay_out(file: cli.File) -> Layout {
   text = io.read_text(file.path(), max_formula_bytes) catch io.Error { reason: :too_large, .. } {
     message = "too large: the file has over {max_formula_bytes} bytes"
-    fail FormulaError { line_number: none, message }
+    fail FileError { kind: :formulas, message }
   }
 
   layout.lay_out(formulas.parse(text))
@@ -73,8 +74,7 @@ fn main() -> u8 {
     }
   } catch failure {
     return match failure {
-      ConfigError(e) => io.report(1, "grid: configuration: {e}")
-      FormulaError(e) => io.report(1, "grid: formulas: {e}")
+      FileError(e) => io.report(1, "grid: {e.kind.name}: {e}")
       BadLine(e) => io.report(1, "grid: samples: line {e.line_number}: {e.error.message}")
       OutOfTicks(_) => io.report(1, "grid: the run would last over 10^18 ticks")
       io.Error(e) => if e.reason is :closed { 141 } else { io.report(2, "grid: {e}") }
