@@ -3,61 +3,47 @@
 import io
 import ./emulator { Emulator }
 import ./machine { Sample }
+import ./printer { Printer }
 import ./ring { Margin, Ring }
 import ./row_reader { BadLine, RowReader }
-import ./rows
 import ./spool { Spool }
 import ./timing { OutOfTicks }
 
-const output_buffer_bytes = 65_536
-
-// Prints the results of the stream's own rows, and not of those that a ring adds.
-type Printer {
-  with_ticks: Bool,
-  next_row: Int = 0,     // It's negative for a row that was added before the stream.
-  end_row: Int? = none,  // The first row that was added after the stream.
-  buffer: List<u8> = [],
-}
-
-fn Printer.add(edit self, results: [Sample]) {
-  row = @next_row
-  @next_row += 1
-  if row < 0 or (@end_row is some(end) and row >= end) { return }
-
-  rows.write(edit @buffer, results, @with_ticks)
-  if @buffer.size >= output_buffer_bytes { @flush() }
-}
-
-fn Printer.flush(edit self) {
-  io.write_stdout(@buffer)
-  @buffer.clear()
-}
-
-// A bad line ends the stream, so the rows before it still get their results. A ring has run none
-// of its rows by then.
+// What has been printed when it fails depends on the failure:
+// - After a bad line, the results of all the rows that the grid was given. In a ring, that's none.
+// - If the ticks run out, even after a bad line, the results of the rows that had finished.
+// - If a read or a write fails, only what had been printed already.
 pub fn run(edit emulator: Emulator, take input: io.Reader, with_ticks: Bool, ring_margin: Margin?) {
   claim if succeeds or fails BadLine(_) { emulator.results.size == emulator.rows }
 
   reader = RowReader(input, emulator.flow.config.inputs.size)
-  var printer = Printer { with_ticks }, bad_line: BadLine? = none
+  var printer = Printer(with_ticks)
   {
-    {
-      match ring_margin {
-        some(margin) => feed_ring(edit emulator, reader, margin, edit printer)
-        none => feed(edit emulator, reader, edit printer)
-      }
-    } catch BadLine(e) {
-      bad_line = e
-    }
-
+    bad_line = feed_until_bad_line(edit emulator, reader, ring_margin, edit printer)
     emulator.finish(results => printer.add(results))
+    printer.flush()
+    if bad_line is some(e) { fail e }
   } catch OutOfTicks(e) {
     print_finished_rows(edit emulator, edit printer)
     fail e
   }
+}
 
-  printer.flush()
-  if bad_line is some(e) { fail e }
+// Returns the bad line that ended the stream, if one did.
+fn feed_until_bad_line(
+  edit emulator: Emulator,
+  take reader: RowReader,
+  ring_margin: Margin?,
+  edit printer: Printer,
+) -> BadLine? {
+  match ring_margin {
+    some(margin) => feed_ring(edit emulator, reader, margin, edit printer)
+    none => feed(edit emulator, reader, edit printer)
+  } catch BadLine(e) {
+    return e
+  }
+
+  none
 }
 
 // It's faster not to share `feed_row`, since `add_row` is then compiled into this loop.
@@ -85,8 +71,7 @@ fn feed_ring(
   })
 
   if ring.size == 0 { return }
-  printer.next_row = -margin
-  printer.end_row = ring.size
+  printer.print_only(skipped: margin, count: ring.size)
   for i in 0..margin { feed_row(edit emulator, ring.row_before(i), edit printer) }
   match spool {
     some(kept) => kept.each_row(row => feed_row(edit emulator, row, edit printer))
