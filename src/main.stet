@@ -11,6 +11,7 @@ import ./layout { Layout }
 import ./report
 import ./ring { Margin }
 import ./row_reader { BadLine }
+import ./spool_file { FolderNotOurs }
 import ./statements { FileError }
 import ./stream
 import ./timing { Count, OutOfTicks }
@@ -77,6 +78,12 @@ fn main() -> u8 {
       FileError(e) => io.report(1, "grid: {e.kind.name}: {e}")
       BadLine(e) => io.report(1, "grid: samples: line {e.line_number}: {e.error.message}")
       OutOfTicks(_) => io.report(1, "grid: the run would last over 10^18 ticks")
+      FolderNotOurs(e) => {
+        Log.line(
+          "grid: the temporary folder is owned by another user, so set TMPDIR or give a file"
+        )
+        io.report(2, "grid: {e.denial}")
+      }
       io.Error(e) => if e.reason is :closed { 141 } else { io.report(2, "grid: {e}") }
     }
   }

@@ -141,6 +141,7 @@ test "a long piped ring is told what to do about another user's folder" with sce
   with_tool(() => {
     io.make_private_folders("/tmp/grid-spool")
     file_details.chown("/tmp/grid-spool", 1234, none)
+    file_details.chmod("/tmp/grid-spool", each(0o700, 0o777))
     expect run_command("run --ring 1 adder", input: "1 2\n".repeat(44_000))
       == CommandResult { exit_code: 2, stderr }
   })
