@@ -29,19 +29,13 @@
   declares a delay.
 - Only an output can declare a delay. Both `run` and `words` refuse one that's too short, and name
   the output and its shortest delay in that phase.
-- Routes of different lengths may meet, with no warning, since a stencil needs that.
 
 ### Pauses and the report
 - Every declared input is required, so the grid waits for a late sample even if no cell needs it.
-- Pauses are in emulated time, so a run can be repeated.
 - A result can be read from its queue in the tick after it leaves, and its place is free in the
   tick that it's read.
 - A tick that lacks both a sample and room counts as a pause for input.
-- After the last row, the grid runs on in whole rotations, and usage counts those cycles too. An
-  empty stream runs none.
-- A cell is routing when a `pass` moves a valid value, computing when another operation has its
-  operands, and idle when it holds or lacks one. The `all` line includes unconfigured cells.
-- An overflow gives an invalid result, which the report counts.
+- After the last row, the grid runs on in whole rotations. An empty stream runs none.
 - Every count in the report is plain digits, with no commas.
 
 ### Lines
@@ -55,7 +49,7 @@
 
 ### Runs that stop early
 - A bad line ends the stream, and there's no report. The rows before it get their results, except
-  in a ring, which has run none yet, and so reports the line ahead of a run that would last too long.
+  in a ring, which has run none yet, and so reports the line ahead of a run that lasts too long.
 - A run that would last over 10^18 ticks stops with an error.
 - A read that fails stops the run at once, with exit 2, so the rows that are still in the grid get
   no results.

@@ -1,13 +1,15 @@
 #!/usr/bin/env python3
-"""Runs README.md's loop of time steps, just as it's shown there, with $PROGRAM as tmp/grid."""
+"""Runs README.md's examples and its loop just as they're shown, with $PROGRAM as tmp/grid."""
 import os
 import random
 import re
 import subprocess
 from pathlib import Path
+from textwrap import dedent
 
 PROJECT = Path(__file__).resolve().parent.parent
-BLOCKS = re.findall(r"(?:^    .*\n)+", (PROJECT / "README.md").read_text("utf-8"), re.MULTILINE)
+README = (PROJECT / "README.md").read_text("utf-8")
+BLOCKS = [dedent(block) for block in re.findall(r"^    .*\n(?:\n?    .*\n)*", README, re.MULTILINE)]
 [LOOP] = [block for block in BLOCKS if "for step in" in block]
 SEA = Path("tmp/sea")
 PLAIN = "0 0\n400 300\n800 700\n400 500\n-200 -100\n"
@@ -63,6 +65,16 @@ def any_text(rows):
     return rng.choice([text, text.rstrip()])
 
 
+def check_examples():
+    """Each command after a `$` has to print the lines that follow it."""
+    sessions = [block for block in BLOCKS if block.startswith("$ ")]
+    assert sessions, "there are no examples"
+    for example in re.split(r"^\$ ", "".join(sessions), flags=re.MULTILINE)[1:]:
+        command, shown = example.split("\n", 1)
+        outcome = subprocess.run(["sh", "-c", command], capture_output=True, text=True)
+        assert (outcome.returncode, outcome.stdout, outcome.stderr) == (0, shown, ""), outcome
+
+
 def check_comment():
     assert after_loop("# now before\n" + PLAIN) == after_loop(PLAIN), "a comment changed the sea"
 
@@ -106,6 +118,7 @@ def check_any_step_that_fails():
         assert (outcome.returncode, outcome.stderr) == (1, "it broke\n"), outcome
 
 
+check_examples()
 check_comment()
 check_typo()
 check_total()
